@@ -1,0 +1,21 @@
+# Notes
+
+## Open questions
+- **May a walk-in who has waited very long go ahead of a due appointment?** We say no, since the
+  spec says that arriving early *never* does that. So an office that books every minute of its
+  counters keeps its walk-ins waiting.
+- **Does the server hold the appointment book?** We say no. Reception gives the appointment's time
+  when the party arrives. So no counter is kept idle for an appointment that hasn't come in, and
+  estimates don't allow for one.
+- **Which services, grace periods and priorities does the office have?** The spec names none, so
+  those in README.md are our choices.
+
+## Rules that must always hold
+1. A party is called to only one counter at a time, and a counter has only one party.
+2. A party is only called to a counter that handles all of its members' needs.
+3. Arriving early never puts anyone ahead of an appointment that's already due.
+4. A deferred party that returns in time keeps its original priority.
+5. A clerk is never told that nobody is waiting while someone whom they can serve is.
+6. Nobody loses their number or their place because a connection drops or the server restarts.
+7. Only the office's staff can see or change the queue, and only a counter's own clerk can recall,
+   serve or defer its party.
