@@ -1,0 +1,69 @@
+// These tests run the real main on a simulated network, disk and clock.
+import tasks
+import server/scenarios { checkpoint, power_loss, send_sigterm, set_disk_fault, start, write_bytes }
+
+with scenarios
+
+fn with_server(scenario: fn()) {
+  scenarios.run(main, settings: ["--listen", "127.0.0.1:8090"], scenario)
+}
+
+// Sends a request on the named connection, which stays open. Returns the reply, which is empty if
+// there wasn't one.
+fn send(connection: Str, request: Str) -> Text {
+  write_bytes(connection, "{request}\n", 10s).bytes().utf8_lossy().trim_end()
+}
+
+// Returns whether the server answers with exactly this line, and then closes the connection.
+fn hangs_up(connection: Str, request: Str, last_line: Str) -> Bool {
+  reply = write_bytes(connection, "{request}\n", 10s)
+  reply.bytes() == "{last_line}\n" and reply.is_closed()
+}
+
+test "no number is given twice, even after a power failure" {
+  with_server(() => {
+    expect send("desk", "WALKIN renewal") == "OK 1"
+    expect send("desk", "WALKIN visa") == "ERR service"
+    expect send("desk", "WALKIN") == "ERR args"
+
+    power_loss()
+    start([])
+    expect send("after", "WALKIN renewal+urgent child") == "OK 2"
+  })
+}
+
+test "parties that check in at once get different numbers" {
+  with_server(() => {
+    replies = simulate(only: [], () => tasks.map_index(3, i => send("desk-{i}", "WALKIN lost")))
+    expect replies.sorted() == ["OK 1", "OK 2", "OK 3"]
+  })
+}
+
+test "a line that isn't a command closes the connection, and the lines after it aren't run" {
+  with_server(() => {
+    expect hangs_up("first", "HELLO\nWALKIN lost", "ERR unknown")
+    expect hangs_up("second", "WALKIN {"lost+".repeat(300)}lost", "ERR too_long")
+    expect send("third", "WALKIN lost") == "OK 1"
+  })
+}
+
+test "a request that can't be saved isn't confirmed" {
+  with_server(() => {
+    set_disk_fault(:full)
+    expect hangs_up("first", "WALKIN lost", "ERR down")
+
+    set_disk_fault(:ok)
+    expect send("second", "WALKIN lost") == "OK 1"
+  })
+}
+
+test "a shutdown doesn't wait for an idle client" {
+  with_server(() => {
+    expect send("desk", "WALKIN lost") == "OK 1"
+    since = checkpoint()
+    send_sigterm()
+    expect since.exit_codes() == [0]
+    elapsed_ms = checkpoint().at - since.at
+    expect elapsed_ms < 1000
+  })
+}

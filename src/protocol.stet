@@ -1,0 +1,29 @@
+// Parses a line into a request. README.md lists the commands.
+import ./rejection { Rejection }
+import ./services { Member, Members, Service }
+
+pub type Request = check_in(members: Members)
+
+pub fn parse(line: [u8]) -> Request {
+  text = line.utf8() else fail Rejection.unknown
+  words = text.words().list()
+  match words {
+    ["WALKIN", ..] => :check_in(parse_members(words[1..]))
+    else => fail Rejection.unknown
+  }
+}
+
+// Each word is one member's needs.
+fn parse_members(words: [Str]) -> Members {
+  Members.of(words.map(word => Member { needs: parse_services(word) })) else fail Rejection.args
+}
+
+// Reads a word such as "renewal+urgent".
+fn parse_services(word: Str) -> List<Service> {
+  var found = List<Service>()
+  for name in word.split('+') {
+    found.push_unique(Service.from_name(name) else fail Rejection.service)
+  }
+
+  found
+}
