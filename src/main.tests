@@ -1,11 +1,32 @@
 // These tests run the real main on a simulated network, disk and clock.
 import tasks
-import server/scenarios { checkpoint, power_loss, send_sigterm, set_disk_fault, start, write_bytes }
+import server/scenarios {
+  checkpoint, power_loss, send_sigterm, set_disk_fault, start, wait, write_bytes,
+}
 
 with scenarios
 
 fn with_server(scenario: fn()) {
-  scenarios.run(main, settings: ["--listen", "127.0.0.1:8090"], scenario)
+  scenarios.run(
+    main,
+    settings: [
+      "--listen",
+      "127.0.0.1:8090",
+      "CLERKS=ann:{token_of("ann")},bob:{token_of("bob")},cy:{token_of("cy")}",
+      "RECEPTION=rita:{token_of("rita")}",
+    ],
+    scenario,
+  )
+}
+
+fn token_of(name: Str) -> Text { "a-token-for-tests-{name}" }
+
+fn connect_reception(connection: Str) {
+  expect send(connection, "AUTH reception {token_of("rita")}") == "OK rita"
+}
+
+fn connect_clerk(connection: Str, name: Str) {
+  expect send(connection, "AUTH clerk {token_of(name)}") == "OK {name}"
 }
 
 // Sends a request on the named connection, which stays open. Returns the reply, which is empty if
@@ -22,18 +43,21 @@ fn hangs_up(connection: Str, request: Str, last_line: Str) -> Bool {
 
 test "no number is given twice, even after a power failure" {
   with_server(() => {
+    connect_reception("desk")
     expect send("desk", "WALKIN renewal") == "OK 1"
     expect send("desk", "WALKIN visa") == "ERR service"
     expect send("desk", "WALKIN") == "ERR args"
 
     power_loss()
     start([])
+    connect_reception("after")
     expect send("after", "WALKIN renewal+urgent child") == "OK 2"
   })
 }
 
 test "parties that check in at once get different numbers" {
   with_server(() => {
+    for i in 0..3 { connect_reception("desk-{i}") }
     replies = simulate(only: [], () => tasks.map_index(3, i => send("desk-{i}", "WALKIN lost")))
     expect replies.sorted() == ["OK 1", "OK 2", "OK 3"]
   })
@@ -41,6 +65,7 @@ test "parties that check in at once get different numbers" {
 
 test "a line that isn't a command closes the connection, and the lines after it aren't run" {
   with_server(() => {
+    for connection in ["first", "second", "third"] { connect_reception(connection) }
     expect hangs_up("first", "HELLO\nWALKIN lost", "ERR unknown")
     expect hangs_up("second", "WALKIN {"lost+".repeat(300)}lost", "ERR too_long")
     expect send("third", "WALKIN lost") == "OK 1"
@@ -49,6 +74,7 @@ test "a line that isn't a command closes the connection, and the lines after it 
 
 test "a request that can't be saved isn't confirmed" {
   with_server(() => {
+    for connection in ["first", "second"] { connect_reception(connection) }
     set_disk_fault(:full)
     expect hangs_up("first", "WALKIN lost", "ERR down")
 
@@ -59,11 +85,35 @@ test "a request that can't be saved isn't confirmed" {
 
 test "a shutdown doesn't wait for an idle client" {
   with_server(() => {
+    connect_reception("desk")
     expect send("desk", "WALKIN lost") == "OK 1"
     since = checkpoint()
     send_sigterm()
     expect since.exit_codes() == [0]
     elapsed_ms = checkpoint().at - since.at
     expect elapsed_ms < 1000
+  })
+}
+
+test "nothing runs without a token for the right role" {
+  with_server(() => {
+    expect hangs_up("no token", "WALKIN lost", "ERR auth")
+    expect hangs_up("guess", "AUTH reception {token_of("eve")}\nWALKIN lost", "ERR auth")
+    expect hangs_up("wrong role", "AUTH reception {token_of("ann")}\nWALKIN lost", "ERR auth")
+    connect_clerk("ann", "ann")
+    expect send("ann", "WALKIN lost") == "ERR forbidden"
+
+    connect_reception("desk")
+    expect send("desk", "WALKIN lost") == "OK 1"
+  })
+}
+
+test "a silent stranger is disconnected, but silent staff aren't" {
+  with_server(() => {
+    connect_reception("desk")
+    expect not write_bytes("stranger", "", 1s).is_closed()
+    wait(30m, jumps: 10)
+    expect write_bytes("stranger", "", 1s).is_closed()
+    expect send("desk", "WALKIN lost") == "OK 1"
   })
 }

@@ -1,8 +1,16 @@
 // Parses a line into a request. README.md lists the commands.
 import ./rejection { Rejection }
 import ./services { Member, Members, Service }
+import ./staff { Role }
 
 pub type Request = check_in(members: Members)
+
+// Reads a connection's first line, and returns the role and the token.
+pub fn parse_auth(line: [u8]) -> (Role, Text) {
+  text = line.utf8() else fail Rejection.auth
+  ["AUTH", role, token] = text.words().list() else fail Rejection.auth
+  (Role.from_name(role) else fail Rejection.auth, token)
+}
 
 pub fn parse(line: [u8]) -> Request {
   text = line.utf8() else fail Rejection.unknown

@@ -1,6 +1,9 @@
 // Why a request was rejected. The client gets "ERR" and the case's name.
 pub type Rejection =
-  | unknown  // There's no such command.
-  | args     // It has the wrong number of arguments, or one is malformed.
-  | service  // There's no such service.
-  | full     // The waiting room is full.
+  | auth       // The connection didn't begin with AUTH and a valid token.
+  | try_later  // Too many wrong tokens have come from this address.
+  | forbidden  // The command is for the other role.
+  | unknown    // There's no such command.
+  | args       // It has the wrong number of arguments, or one is malformed.
+  | service    // There's no such service.
+  | full       // The waiting room is full.

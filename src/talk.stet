@@ -6,17 +6,32 @@ import server/rules
 import ./commands
 import ./protocol { Request }
 import ./rejection { Rejection }
+import ./staff { Roster, Staff }
 import ./state { database }
 
 const max_line_size = 1_024
 
-pub const options: listener.Options = listener.Options { shutdown_timeout: 4s }
+pub const options: listener.Options = listener.Options {
+  request_read_timeout: 60s,
+  shutdown_timeout: 4s,
+}
 
-pub fn handle_connection(edit connection: listener.Connection) {
+pub fn handle_connection(edit connection: listener.Connection, roster: Roster) {
+  connection.mark_idle()
+  first_line = connection.read_line(max_line_size)
+  caller = authenticate(connection.socket, roster, first_line) catch reason {
+    return connection.send("ERR {reason.name}\n")
+  }
+
+  connection.send("OK {caller.name}\n")
+
+  // Staff may be silent for as long as it takes to serve someone. TCP keepalive drops a dead
+  // client.
+  connection.idle_timeout = forever
   loop {
     connection.mark_idle()  // A shutdown doesn't wait for a connection that is between requests.
     line = connection.read_line(max_line_size)
-    reply = carry_out(protocol.parse(line)) catch e {
+    reply = carry_out(caller, protocol.parse(line)) catch e {
       match e {
         // The client may be speaking another protocol, so its later lines mustn't run as commands.
         Rejection(:unknown) => return connection.send("ERR unknown\n")
@@ -32,9 +47,14 @@ pub fn handle_connection(edit connection: listener.Connection) {
   }
 }
 
+fn authenticate(socket: net.Conn, roster: Roster, line: [u8]) -> Staff {
+  (role, token) = protocol.parse_auth(line)
+  roster.authenticate(socket, role, token)
+}
+
 // Runs the request as one change to the store, which saves nothing if it's rejected.
-fn carry_out(request: Request) -> Text {
-  database.change(rules.no_caller(), (state, _) => commands.run(edit state, request))
+fn carry_out(caller: Staff, request: Request) -> Text {
+  database.change(rules.no_caller(), (state, _) => commands.run(edit state, caller, request))
 }
 
 pub fn send_goodbye(socket: net.Conn, reason: listener.EndReason) {
