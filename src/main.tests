@@ -117,3 +117,46 @@ test "a silent stranger is disconnected, but silent staff aren't" {
     expect send("desk", "WALKIN lost") == "OK 1"
   })
 }
+
+test "when clerks call at once, each party goes to just one of them" {
+  with_server(() => {
+    clerks = ["ann", "bob", "cy"]
+    for i, name in clerks {
+      connect_clerk(name, name)
+      expect send(name, "SIGNIN {i + 1} lost") == "OK free"
+    }
+
+    connect_reception("desk")
+    for number in 1..=2 { expect send("desk", "WALKIN lost") == "OK {number}" }
+    replies = simulate(only: [], () => tasks.map(clerks, name => send(name, "CALL")))
+    expect replies.sorted() == ["OK 1 lost", "OK 2 lost", "OK none"]
+  })
+}
+
+test "when clerks sign in to one counter at once, just one gets it" {
+  with_server(() => {
+    clerks = ["ann", "bob"]
+    for name in clerks { connect_clerk(name, name) }
+    replies = simulate(only: [], () => tasks.map(clerks, name => send(name, "SIGNIN 1 lost")))
+    expect replies.sorted() == ["ERR taken", "OK free"]
+  })
+}
+
+// This runs many times, each with a different fault inside `simulate`, such as a crash, a power
+// loss or a failed sync.
+test "whatever fails, a party is either called or still waiting, and a confirmed call is kept" {
+  with_server(() => {
+    connect_reception("desk")
+    expect send("desk", "WALKIN lost") == "OK 1"
+    connect_clerk("before", "ann")
+    expect send("before", "SIGNIN 1 lost") == "OK free"
+    reply = simulate(() => send("before", "CALL"))
+
+    for name in ["ann", "bob"] { connect_clerk(name, name) }
+    expect send("bob", "SIGNIN 2 lost") == "OK free"
+    outcome = (send("ann", "SIGNIN 1 lost"), send("bob", "CALL"))
+    was_saved = outcome == ("OK called 1 lost", "OK none")
+    was_dropped = outcome == ("OK free", "OK 1 lost")
+    expect was_saved or (was_dropped and reply != "OK 1 lost")
+  })
+}

@@ -1,9 +1,14 @@
 // Parses a line into a request. README.md lists the commands.
+import ./counters { CounterId }
 import ./rejection { Rejection }
 import ./services { Member, Members, Service }
 import ./staff { Role }
 
-pub type Request = check_in(members: Members)
+pub type Request = clerk(ClerkCommand) | reception(ReceptionCommand)
+
+pub type ClerkCommand = sign_in(counter: CounterId, services: List<Service>) | call
+
+pub type ReceptionCommand = check_in(members: Members)
 
 // Reads a connection's first line, and returns the role and the token.
 pub fn parse_auth(line: [u8]) -> (Role, Text) {
@@ -16,9 +21,21 @@ pub fn parse(line: [u8]) -> Request {
   text = line.utf8() else fail Rejection.unknown
   words = text.words().list()
   match words {
-    ["WALKIN", ..] => :check_in(parse_members(words[1..]))
+    ["SIGNIN", counter, offered] =>
+      :clerk(:sign_in(parse_counter(counter), parse_services(offered)))
+    ["CALL"] => :clerk(:call)
+    ["WALKIN", ..] => :reception(:check_in(parse_members(words[1..])))
+    [word, ..] if is_command(word) => fail Rejection.args
     else => fail Rejection.unknown
   }
+}
+
+fn is_command(word: Str) -> Bool { word is "SIGNIN" | "CALL" | "WALKIN" }
+
+fn parse_digits(word: Str) -> Int { word.parse_digits(10) else fail Rejection.args }
+
+fn parse_counter(word: Str) -> CounterId {
+  CounterId.of(parse_digits(word)) else fail Rejection.args
 }
 
 // Each word is one member's needs.

@@ -7,3 +7,7 @@ pub type Rejection =
   | args       // It has the wrong number of arguments, or one is malformed.
   | service    // There's no such service.
   | full       // The waiting room is full.
+  | taken      // Another clerk is signed in to that counter.
+  | signed_in  // The clerk is signed in to another counter.
+  | closed     // The clerk isn't signed in, or nobody is signed in to that counter.
+  | busy       // The counter has a party.

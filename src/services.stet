@@ -15,3 +15,10 @@ pub data Member { needs: List<Service> } where not needs.is_empty()
 pub const max_members = 20
 
 pub type Members = List<Member> where 1 <= it.size <= max_members
+
+// Writes services as the protocol does, as in "renewal+urgent".
+pub fn list_text(services: [Service]) -> Text { services.map(service => service.name).join("+") }
+
+pub fn members_text(members: Members) -> Text {
+  members.map(member => list_text(member.needs)).join(" ")
+}

@@ -1,15 +1,18 @@
 // The saved state of the office, and every way to change it.
 import server/saved_state
 import server/store
+import ./counters { Counter, CounterId }
 import ./parties { Number, Party }
+import ./queue { Entry }
 import ./rejection { Rejection }
-import ./services { Members }
+import ./services { Members, Service }
 
 pub const max_parties = 1_000
 
 pub type State {
   pub readonly last_number: Int = 0,
   pub readonly parties: store.Table<Number, Party> = store.Table(),
+  pub readonly counters: store.Table<CounterId, Counter> = store.Table(),
 }
 
 pub State is store.Tables
@@ -19,6 +22,50 @@ pub State is saved_state.Stored {
 }
 
 pub const database = saved_state.Database<State>.new()
+
+pub fn State.new() -> State { State {} }
+
+// ## Lookups
+
+pub fn State.entries(self) -> List<Entry> { @parties.all().to_list() }
+
+pub fn State.party_at(self, id: CounterId) -> Entry? {
+  @entries().first_where(((_, party)) => party.counter() == id)
+}
+
+pub fn State.counter_of(self, clerk: Str) -> CounterId? {
+  (id, _) = try @counters.all().to_list().first_where(((_, counter)) => counter.clerk == clerk)
+  id
+}
+
+// ## Counters
+
+// A clerk may sign in to their own counter again, to resume after a dropped connection or to change
+// its services.
+pub fn State.sign_in(edit self, clerk: Str, id: CounterId, services: List<Service>) {
+  if @counters.get(id) is some(current) and current.clerk != clerk { fail Rejection.taken }
+  if @counter_of(clerk) is some(own) and own != id { fail Rejection.signed_in }
+
+  counter = Counter { clerk, services }
+  if @party_at(id) is some((_, party)) and not counter.can_serve(party.members) {
+    fail Rejection.busy
+  }
+
+  @counters.put(id, counter)
+}
+
+// Calls the next party to a counter. Returns none if it can serve nobody who is waiting.
+pub fn State.call_next(edit self, id: CounterId) -> Entry? {
+  counter = @counters.get(id) else fail Rejection.closed
+  if @party_at(id) is not none { fail Rejection.busy }
+
+  (number, party) = try queue.next_for(counter, @entries())
+  called = Party { ..party, status: :called(id, 1) }
+  @parties.put(number, called)
+  (number, called)
+}
+
+// ## Parties
 
 // Adds a party to the waiting room, and returns its number.
 pub fn State.check_in(edit self, members: Members) -> Number {

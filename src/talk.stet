@@ -54,7 +54,10 @@ fn authenticate(socket: net.Conn, roster: Roster, line: [u8]) -> Staff {
 
 // Runs the request as one change to the store, which saves nothing if it's rejected.
 fn carry_out(caller: Staff, request: Request) -> Text {
-  database.change(rules.no_caller(), (state, _) => commands.run(edit state, caller, request))
+  database.change(
+    rules.no_caller(),
+    (state, _) => commands.run(edit state, caller.role, caller.name, request),
+  )
 }
 
 pub fn send_goodbye(socket: net.Conn, reason: listener.EndReason) {
