@@ -7,24 +7,38 @@ import ./staff { Role }
 import ./state { State }
 
 // If this fails, discard the State.
-pub fn run(edit state: State, role: Role, name: Str, request: Request) -> Text {
+pub fn run(edit state: State, role: Role, name: Str, request: Request, now: Moment) -> Text {
   match (role, request) {
-    (:clerk, :clerk(command)) => run_for_clerk(edit state, name, command)
+    (:clerk, :clerk(command)) => run_for_clerk(edit state, name, command, now)
     (:reception, :reception(command)) => run_for_reception(edit state, command)
     (:clerk, :reception(_)) | (:reception, :clerk(_)) => fail Rejection.forbidden
   }
 }
 
-fn run_for_clerk(edit state: State, clerk: Str, command: ClerkCommand) -> Text {
+fn run_for_clerk(edit state: State, clerk: Str, command: ClerkCommand, now: Moment) -> Text {
   match command {
     :sign_in(id, offered) => {
       state.sign_in(clerk, id, offered)
       (number, party) = state.party_at(id) else return "OK free"
-      "OK called {number} {members_text(party.members)}"
+      stage = if party.status is :serving(_, _) { "serving" } else { "called" }
+      "OK {stage} {number} {members_text(party.members)}"
+    }
+    :sign_out => {
+      state.sign_out(own_counter(state, clerk))
+      "OK"
     }
     :call => {
       (number, party) = state.call_next(own_counter(state, clerk)) else return "OK none"
       "OK {number} {members_text(party.members)}"
+    }
+    :recall(number) => "OK {state.recall(own_counter(state, clerk), number)}"
+    :serve(number) => {
+      state.serve(own_counter(state, clerk), number, now)
+      "OK"
+    }
+    :finish(number) => {
+      state.finish(own_counter(state, clerk), number)
+      "OK"
     }
   }
 }
@@ -36,5 +50,13 @@ fn own_counter(state: State, clerk: Str) -> CounterId {
 fn run_for_reception(edit state: State, command: ReceptionCommand) -> Text {
   match command {
     :check_in(members) => "OK {state.check_in(members)}"
+    :leave(number) => {
+      state.leave(number)
+      "OK"
+    }
+    :close(id) => {
+      state.close(id)
+      "OK"
+    }
   }
 }

@@ -33,6 +33,65 @@ test "a clerk who signs in again is told their party, and can't drop a service t
   expect office.clerk("ann", "SIGNIN 1 lost") == "OK called 1 lost"
 }
 
+// Returns an office in which Ann has called party 1 to counter 1, party 2 is waiting, and Bob is
+// free at counter 2.
+fn office_with_a_call() -> TestOffice {
+  var office = TestOffice {}
+  for number in 1..=2 { expect office.reception("WALKIN lost") == "OK {number}" }
+  expect office.clerk("ann", "SIGNIN 1 lost") == "OK free"
+  expect office.clerk("bob", "SIGNIN 2 lost") == "OK free"
+  expect office.clerk("ann", "CALL") == "OK 1 lost"
+  office
+}
+
+test "a party is called, recalled, served and done, in that order" {
+  var office = office_with_a_call()
+  for (line, reply) in [
+    ("RECALL 1", "OK 2"),
+    ("RECALL 1", "OK 3"),
+    ("DONE 1", "ERR not_serving"),
+    ("SERVE 1", "OK"),
+    ("SIGNIN 1 lost", "OK serving 1 lost"),
+    ("SERVE 1", "ERR serving"),
+    ("RECALL 1", "ERR serving"),
+    ("CALL", "ERR busy"),
+    ("SIGNOUT", "ERR busy"),
+    ("DONE 1", "OK"),
+    ("DONE 1", "ERR missing"),
+    ("SIGNOUT", "OK"),
+    ("CALL", "ERR closed"),
+  ] {
+    expect office.clerk("ann", line) == reply
+  }
+}
+
+test "a clerk can't act on another counter's party, or on one that hasn't been called" {
+  var office = office_with_a_call()
+  command = each("RECALL", "SERVE", "DONE")
+  expect office.clerk("bob", "{command} 1") == "ERR not_yours"
+  expect office.clerk("ann", "{command} 2") == "ERR not_yours"
+  expect office.clerk("cy", "{command} 1") == "ERR closed"
+}
+
+test "when reception closes a counter, its party keeps its place" {
+  var office = office_with_a_call()
+  expect office.reception("CLOSE 1") == "OK"
+  expect office.reception("CLOSE 1") == "ERR closed"
+  expect office.clerk("bob", "CALL") == "OK 1 lost"
+
+  expect office.clerk("ann", "SIGNIN 1 lost") == "OK free"
+  expect office.clerk("ann", "SERVE 1") == "ERR not_yours"
+}
+
+test "a party that leaves isn't called, and its number isn't given again" {
+  var office = office_with_a_call()
+  expect office.reception("LEAVE 1") == "ERR at_counter"
+  expect office.reception("LEAVE 2") == "OK"
+  expect office.reception("LEAVE 2") == "ERR missing"
+  expect office.clerk("bob", "CALL") == "OK none"
+  expect office.reception("WALKIN lost") == "OK 3"
+}
+
 test "a malformed request is told why" {
   var office = TestOffice {}
   for (line, rejection) in [

@@ -4,7 +4,7 @@ import ./protocol
 import ./staff { Role }
 import ./state { State }
 
-pub data TestOffice { state: State = State.new() }
+pub data TestOffice { state: State = State.new(), now: Moment = Moment.epoch() }
 
 pub fn TestOffice.reception(edit self, line: Str) -> Text { @send(:reception, "rita", line) }
 
@@ -13,7 +13,7 @@ pub fn TestOffice.clerk(edit self, name: Str, line: Str) -> Text { @send(:clerk,
 // Handles a request as talk.stet does. A rejected request's draft is discarded.
 fn TestOffice.send(edit self, role: Role, name: Str, line: Str) -> Text {
   var draft = copy @state
-  reply = commands.run(edit draft, role, name, protocol.parse(line)) catch e {
+  reply = commands.run(edit draft, role, name, protocol.parse(line), @now) catch e {
     return "ERR {e.name}"
   }
 

@@ -1,14 +1,21 @@
 // Parses a line into a request. README.md lists the commands.
 import ./counters { CounterId }
+import ./parties { Number }
 import ./rejection { Rejection }
 import ./services { Member, Members, Service }
 import ./staff { Role }
 
 pub type Request = clerk(ClerkCommand) | reception(ReceptionCommand)
 
-pub type ClerkCommand = sign_in(counter: CounterId, services: List<Service>) | call
+pub type ClerkCommand =
+  | sign_in(counter: CounterId, services: List<Service>)
+  | sign_out
+  | call
+  | recall(Number)
+  | serve(Number)
+  | finish(Number)
 
-pub type ReceptionCommand = check_in(members: Members)
+pub type ReceptionCommand = check_in(members: Members) | leave(Number) | close(CounterId)
 
 // Reads a connection's first line, and returns the role and the token.
 pub fn parse_auth(line: [u8]) -> (Role, Text) {
@@ -23,16 +30,26 @@ pub fn parse(line: [u8]) -> Request {
   match words {
     ["SIGNIN", counter, offered] =>
       :clerk(:sign_in(parse_counter(counter), parse_services(offered)))
+    ["SIGNOUT"] => :clerk(:sign_out)
     ["CALL"] => :clerk(:call)
+    ["RECALL", number] => :clerk(:recall(parse_number(number)))
+    ["SERVE", number] => :clerk(:serve(parse_number(number)))
+    ["DONE", number] => :clerk(:finish(parse_number(number)))
     ["WALKIN", ..] => :reception(:check_in(parse_members(words[1..])))
+    ["LEAVE", number] => :reception(:leave(parse_number(number)))
+    ["CLOSE", counter] => :reception(:close(parse_counter(counter)))
     [word, ..] if is_command(word) => fail Rejection.args
     else => fail Rejection.unknown
   }
 }
 
-fn is_command(word: Str) -> Bool { word is "SIGNIN" | "CALL" | "WALKIN" }
+fn is_command(word: Str) -> Bool {
+  word is "SIGNIN" | "SIGNOUT" | "CALL" | "RECALL" | "SERVE" | "DONE" | "WALKIN" | "LEAVE" | "CLOSE"
+}
 
 fn parse_digits(word: Str) -> Int { word.parse_digits(10) else fail Rejection.args }
+
+fn parse_number(word: Str) -> Number { Number(parse_digits(word)) }
 
 fn parse_counter(word: Str) -> CounterId {
   CounterId.of(parse_digits(word)) else fail Rejection.args

@@ -29,6 +29,10 @@ pub fn State.new() -> State { State {} }
 
 pub fn State.entries(self) -> List<Entry> { @parties.all().to_list() }
 
+pub fn State.party(self, number: Number) -> Party {
+  @parties.get(number) else fail Rejection.missing
+}
+
 pub fn State.party_at(self, id: CounterId) -> Entry? {
   @entries().first_where(((_, party)) => party.counter() == id)
 }
@@ -54,6 +58,24 @@ pub fn State.sign_in(edit self, clerk: Str, id: CounterId, services: List<Servic
   @counters.put(id, counter)
 }
 
+// A clerk has to finish with their party first, or one that has been served would be called again.
+pub fn State.sign_out(edit self, id: CounterId) {
+  if @party_at(id) is not none { fail Rejection.busy }
+  @counters.remove(id)
+}
+
+// Closes a counter whose clerk has gone. Its party goes back to its place in the queue.
+pub fn State.close(edit self, id: CounterId) {
+  if not @counters.has(id) { fail Rejection.closed }
+  if @party_at(id) is some((number, party)) {
+    @parties.put(number, Party { ..party, status: :waiting })
+  }
+
+  @counters.remove(id)
+}
+
+// ## At a counter
+
 // Calls the next party to a counter. Returns none if it can serve nobody who is waiting.
 pub fn State.call_next(edit self, id: CounterId) -> Entry? {
   counter = @counters.get(id) else fail Rejection.closed
@@ -65,7 +87,31 @@ pub fn State.call_next(edit self, id: CounterId) -> Entry? {
   (number, called)
 }
 
-// ## Parties
+pub fn State.recall(edit self, id: CounterId, number: Number) -> Int {
+  var party = @own_party(id, number)
+  calls = party.recall()
+  @parties.put(number, party)
+  calls
+}
+
+pub fn State.serve(edit self, id: CounterId, number: Number, now: Moment) {
+  var party = @own_party(id, number)
+  party.serve(now)
+  @parties.put(number, party)
+}
+
+pub fn State.finish(edit self, id: CounterId, number: Number) {
+  if @own_party(id, number).status is not :serving(_, _) { fail Rejection.not_serving }
+  @parties.remove(number)
+}
+
+fn State.own_party(self, id: CounterId, number: Number) -> Party {
+  party = @party(number)
+  if party.counter() != id { fail Rejection.not_yours }
+  party
+}
+
+// ## At reception
 
 // Adds a party to the waiting room, and returns its number.
 pub fn State.check_in(edit self, members: Members) -> Number {
@@ -74,4 +120,10 @@ pub fn State.check_in(edit self, members: Members) -> Number {
   number = Number(@last_number)
   @parties.insert(number, Party { members })
   number
+}
+
+// Removes a party that has given up. One that's at a counter is its clerk's to deal with.
+pub fn State.leave(edit self, number: Number) {
+  if @party(number).counter() is not none { fail Rejection.at_counter }
+  @parties.remove(number)
 }

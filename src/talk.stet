@@ -56,7 +56,7 @@ fn authenticate(socket: net.Conn, roster: Roster, line: [u8]) -> Staff {
 fn carry_out(caller: Staff, request: Request) -> Text {
   database.change(
     rules.no_caller(),
-    (state, _) => commands.run(edit state, caller.role, caller.name, request),
+    (state, tx) => commands.run(edit state, caller.role, caller.name, request, tx.now),
   )
 }
 
