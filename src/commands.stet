@@ -1,5 +1,6 @@
 // Carries out requests, and words their replies. Nothing here waits or uses a port.
 import ./counters { CounterId }
+import ./office { Office }
 import ./protocol { ClerkCommand, ReceptionCommand, Request }
 import ./rejection { Rejection }
 import ./services { members_text }
@@ -7,15 +8,28 @@ import ./staff { Role }
 import ./state { State }
 
 // If this fails, discard the State.
-pub fn run(edit state: State, role: Role, name: Str, request: Request, now: Moment) -> Text {
+pub fn run(
+  edit state: State,
+  office: Office,
+  role: Role,
+  name: Str,
+  request: Request,
+  now: Moment,
+) -> Text {
   match (role, request) {
-    (:clerk, :clerk(command)) => run_for_clerk(edit state, name, command, now)
-    (:reception, :reception(command)) => run_for_reception(edit state, command)
+    (:clerk, :clerk(command)) => run_for_clerk(edit state, office, name, command, now)
+    (:reception, :reception(command)) => run_for_reception(edit state, office, command, now)
     (:clerk, :reception(_)) | (:reception, :clerk(_)) => fail Rejection.forbidden
   }
 }
 
-fn run_for_clerk(edit state: State, clerk: Str, command: ClerkCommand, now: Moment) -> Text {
+fn run_for_clerk(
+  edit state: State,
+  office: Office,
+  clerk: Str,
+  command: ClerkCommand,
+  now: Moment,
+) -> Text {
   match command {
     :sign_in(id, offered) => {
       state.sign_in(clerk, id, offered)
@@ -28,7 +42,8 @@ fn run_for_clerk(edit state: State, clerk: Str, command: ClerkCommand, now: Mome
       "OK"
     }
     :call => {
-      (number, party) = state.call_next(own_counter(state, clerk)) else return "OK none"
+      id = own_counter(state, clerk)
+      (number, party) = state.call_next(id, office.policy, now) else return "OK none"
       "OK {number} {members_text(party.members)}"
     }
     :recall(number) => "OK {state.recall(own_counter(state, clerk), number)}"
@@ -47,9 +62,19 @@ fn own_counter(state: State, clerk: Str) -> CounterId {
   state.counter_of(clerk) else fail Rejection.closed
 }
 
-fn run_for_reception(edit state: State, command: ReceptionCommand) -> Text {
+fn run_for_reception(
+  edit state: State,
+  office: Office,
+  command: ReceptionCommand,
+  now: Moment,
+) -> Text {
   match command {
-    :check_in(members) => "OK {state.check_in(members)}"
+    :check_in(booked, members) => {
+      appointment = booked.map(time_of_day => office.today_at(time_of_day, now))
+      priority = office.policy.priority_on_arrival(appointment, now)
+      number = state.check_in(members, priority)
+      if priority is :walk_in(:missed_appointment, _) { "OK {number} late" } else { "OK {number}" }
+    }
     :leave(number) => {
       state.leave(number)
       "OK"

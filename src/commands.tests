@@ -104,6 +104,9 @@ test "a malformed request is told why" {
     ("SIGNIN 99999999999999999999 lost", "args"),
     ("SIGNIN 1 lost+", "service"),
     ("WALKIN{" lost".repeat(21)}", "args"),
+    ("APPOINTMENT", "args"),
+    ("APPOINTMENT 10:00", "args"),
+    ("APPOINTMENT 24:00 lost", "args"),
     ("WALKIN lost", "forbidden"),
   ] {
     expect office.clerk("ann", line) == "ERR {rejection}"

@@ -1,10 +1,22 @@
 // An office with no network or disk, for tests of the commands.
+import time
+import zone
 import ./commands
+import ./office { Office }
+import ./policy { Policy }
 import ./protocol
 import ./staff { Role }
 import ./state { State }
 
-pub data TestOffice { state: State = State.new(), now: Moment = Moment.epoch() }
+pub const usual_policy = Policy { early_grace: 5m, late_grace: 10m, family_head_start: 10m }
+
+pub const all_services = "first+renewal+child+lost+urgent+collection"
+
+pub data TestOffice { state: State = State.new(), now: Moment = Moment.epoch() + 9h }
+
+pub fn TestOffice.set_time(edit self, time_of_day: Str) {
+  @now = time.date(@now).at(time.TimeOfDay.parse(time_of_day) else panic("not a time"))
+}
 
 pub fn TestOffice.reception(edit self, line: Str) -> Text { @send(:reception, "rita", line) }
 
@@ -12,11 +24,33 @@ pub fn TestOffice.clerk(edit self, name: Str, line: Str) -> Text { @send(:clerk,
 
 // Handles a request as talk.stet does. A rejected request's draft is discarded.
 fn TestOffice.send(edit self, role: Role, name: Str, line: Str) -> Text {
+  office = Office { policy: usual_policy, time_zone: zone.Zone.new_utc() }
   var draft = copy @state
-  reply = commands.run(edit draft, role, name, protocol.parse(line), @now) catch e {
+  reply = commands.run(edit draft, office, role, name, protocol.parse(line), @now) catch e {
     return "ERR {e.name}"
   }
 
   @state = draft
   reply
+}
+
+// Has reception send each request at its time of day.
+pub fn TestOffice.check_in(edit self, arrivals: [(Str, Str)]) {
+  for (time_of_day, line) in arrivals {
+    @set_time(time_of_day)
+    expect @reception(line).starts_with("OK")
+  }
+}
+
+// Returns the order in which a counter with every service would call the waiting parties now.
+pub fn TestOffice.calling_order(self) -> List<Int> {
+  var office = copy self, order = List<Int>()
+  expect office.clerk("zed", "SIGNIN 99 {all_services}") == "OK free"
+  loop {
+    reply = office.clerk("zed", "CALL")
+    if reply == "OK none" { return order }
+    number = reply.words().get(1)?.to_int() else panic("no number")
+    for command in ["SERVE", "DONE"] { expect office.clerk("zed", "{command} {number}") == "OK" }
+    order.push(number)
+  }
 }

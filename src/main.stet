@@ -3,35 +3,48 @@ import cli
 import net
 import system
 import tasks
+import zone
 import server/listener
 import server/saved_state
+import ./office { Office }
+import ./policy { Period, Policy }
 import ./staff { Roster }
 import ./state { database }
 import ./talk
 
 // Tells passport clerks whom to call next.
 data Options is cli.Cli {
-  listen: net.Address,  // where clerks and reception connect
-  data: cli.File?,      // the folder that holds the queue (data by default)
+  listen: net.Address,              // where clerks and reception connect
+  data: cli.File?,                  // the folder that holds the queue (data by default)
+  early_grace: Period = 5m,         // how long before its time an appointment passes the walk-ins
+  late_grace: Period = 10m,         // how late a party may be and still keep its appointment
+  family_head_start: Period = 10m,  // how much earlier a walk-in family counts as having come
 }
 
 fn main() {
   system.private_file_modes()  // so that this machine's other users can't read what it saves
   options = cli.read<Options>("caller")
+  policy = Policy {
+    early_grace: options.early_grace,
+    late_grace: options.late_grace,
+    family_head_start: options.family_head_start,
+  }
+
+  office = Office { policy, time_zone: zone.local(system.time_zone()) }
   roster = Roster.from_env()
   data: Path = options.data?.path() else "data"
   with saved_state.Store = database.open_in(data, saved_state.Options {}) {
-    database.upkeep().run(() => serve(options.listen, roster))
+    database.upkeep().run(() => serve(options.listen, office, roster))
   }
 }
 
-fn serve(address: net.Address, roster: Roster) {
+fn serve(address: net.Address, office: Office, roster: Roster) {
   has_listened = listener.serve(
     address.host,
     address.port,
     talk.options,
     port => Console.line("listening on {address.line_with_port(port)}"),
-    connection => talk.handle_connection(edit connection, roster),
+    connection => talk.handle_connection(edit connection, office, roster),
     talk.send_goodbye,
   )
   if not has_listened { tasks.quit(1) }

@@ -1,5 +1,6 @@
 // A party is one person, or a family that's served together under one number.
 import ./counters { CounterId }
+import ./policy { Priority }
 import ./rejection { Rejection }
 import ./services { Members }
 
@@ -10,7 +11,9 @@ pub type Status =
   | called(counter: CounterId, calls: Int)
   | serving(counter: CounterId, since: Moment)
 
-pub data Party { members: Members, status: Status = :waiting }
+pub data Party { members: Members, priority: Priority, status: Status = :waiting }
+
+pub fn Party.is_family(self) -> Bool { @members.size > 1 }
 
 // Returns the counter that has the party, if one does.
 pub fn Party.counter(self) -> CounterId? {

@@ -1,4 +1,5 @@
 // Parses a line into a request. README.md lists the commands.
+import time
 import ./counters { CounterId }
 import ./parties { Number }
 import ./rejection { Rejection }
@@ -15,7 +16,10 @@ pub type ClerkCommand =
   | serve(Number)
   | finish(Number)
 
-pub type ReceptionCommand = check_in(members: Members) | leave(Number) | close(CounterId)
+pub type ReceptionCommand =
+  | check_in(appointment: time.TimeOfDay?, members: Members)
+  | leave(Number)
+  | close(CounterId)
 
 // Reads a connection's first line, and returns the role and the token.
 pub fn parse_auth(line: [u8]) -> (Role, Text) {
@@ -35,7 +39,9 @@ pub fn parse(line: [u8]) -> Request {
     ["RECALL", number] => :clerk(:recall(parse_number(number)))
     ["SERVE", number] => :clerk(:serve(parse_number(number)))
     ["DONE", number] => :clerk(:finish(parse_number(number)))
-    ["WALKIN", ..] => :reception(:check_in(parse_members(words[1..])))
+    ["WALKIN", ..] => :reception(:check_in(none, parse_members(words[1..])))
+    ["APPOINTMENT", booked, ..] =>
+      :reception(:check_in(parse_time(booked), parse_members(words[2..])))
     ["LEAVE", number] => :reception(:leave(parse_number(number)))
     ["CLOSE", counter] => :reception(:close(parse_counter(counter)))
     [word, ..] if is_command(word) => fail Rejection.args
@@ -44,7 +50,8 @@ pub fn parse(line: [u8]) -> Request {
 }
 
 fn is_command(word: Str) -> Bool {
-  word is "SIGNIN" | "SIGNOUT" | "CALL" | "RECALL" | "SERVE" | "DONE" | "WALKIN" | "LEAVE" | "CLOSE"
+  word is "SIGNIN" | "SIGNOUT" | "CALL" | "RECALL" | "SERVE" | "DONE" | "WALKIN" | "APPOINTMENT"
+    | "LEAVE" | "CLOSE"
 }
 
 fn parse_digits(word: Str) -> Int { word.parse_digits(10) else fail Rejection.args }
@@ -54,6 +61,8 @@ fn parse_number(word: Str) -> Number { Number(parse_digits(word)) }
 fn parse_counter(word: Str) -> CounterId {
   CounterId.of(parse_digits(word)) else fail Rejection.args
 }
+
+fn parse_time(word: Str) -> time.TimeOfDay { time.TimeOfDay.parse(word) else fail Rejection.args }
 
 // Each word is one member's needs.
 fn parse_members(words: [Str]) -> Members {

@@ -1,12 +1,44 @@
-// Chooses whom to call.
+// The order of the queue, and whom a counter calls next.
 import ./counters { Counter }
 import ./parties { Number, Party }
+import ./policy { Policy }
 
 pub type Entry = (Number, Party)
 
+// Every party in one band goes before every party in the next.
+pub type Band =
+  | due         // Its appointment's time has come.
+  | nearly_due  // Its appointment is no further off than the early grace period.
+  | walk_in
+  | early  // Its appointment is further off.
+
+pub fn band(party: Party, policy: Policy, now: Moment) -> Band {
+  match party.priority {
+    :appointment(time) if time <= now => :due
+    :appointment(time) if time <= now + policy.early_grace => :nearly_due
+    :appointment(_) => :early
+    :walk_in(_, _) => :walk_in
+  }
+}
+
+// The time that orders a party within its band. A family gets a head start because fewer counters
+// can serve it.
+pub fn queue_time(party: Party, policy: Policy) -> Moment {
+  match party.priority {
+    :appointment(time) => time
+    :walk_in(_, since) => if party.is_family() { since - policy.family_head_start } else { since }
+  }
+}
+
+// The lowest goes first.
+fn rank(entry: Entry, policy: Policy, now: Moment) -> (Int, Moment, Number) {
+  (number, party) = entry
+  (Int(band(party, policy, now)), queue_time(party, policy), number)
+}
+
 // Returns the first waiting party that this counter can serve.
-pub fn next_for(counter: Counter, entries: [Entry]) -> Entry? {
+pub fn next_for(counter: Counter, entries: [Entry], policy: Policy, now: Moment) -> Entry? {
   entries
     .filter(((_, party)) => party.status is :waiting and counter.can_serve(party.members))
-    .min_by(((number, _)) => number)
+    .min_by(entry => rank(entry, policy, now))
 }

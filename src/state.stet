@@ -3,6 +3,7 @@ import server/saved_state
 import server/store
 import ./counters { Counter, CounterId }
 import ./parties { Number, Party }
+import ./policy { Policy, Priority }
 import ./queue { Entry }
 import ./rejection { Rejection }
 import ./services { Members, Service }
@@ -77,11 +78,11 @@ pub fn State.close(edit self, id: CounterId) {
 // ## At a counter
 
 // Calls the next party to a counter. Returns none if it can serve nobody who is waiting.
-pub fn State.call_next(edit self, id: CounterId) -> Entry? {
+pub fn State.call_next(edit self, id: CounterId, policy: Policy, now: Moment) -> Entry? {
   counter = @counters.get(id) else fail Rejection.closed
   if @party_at(id) is not none { fail Rejection.busy }
 
-  (number, party) = try queue.next_for(counter, @entries())
+  (number, party) = try queue.next_for(counter, @entries(), policy, now)
   called = Party { ..party, status: :called(id, 1) }
   @parties.put(number, called)
   (number, called)
@@ -114,11 +115,11 @@ fn State.own_party(self, id: CounterId, number: Number) -> Party {
 // ## At reception
 
 // Adds a party to the waiting room, and returns its number.
-pub fn State.check_in(edit self, members: Members) -> Number {
+pub fn State.check_in(edit self, members: Members, priority: Priority) -> Number {
   if @parties.size() >= max_parties { fail Rejection.full }
   @last_number += 1
   number = Number(@last_number)
-  @parties.insert(number, Party { members })
+  @parties.insert(number, Party { members, priority })
   number
 }
 

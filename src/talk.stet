@@ -4,6 +4,7 @@ import net
 import server/listener
 import server/rules
 import ./commands
+import ./office { Office }
 import ./protocol { Request }
 import ./rejection { Rejection }
 import ./staff { Roster, Staff }
@@ -16,7 +17,7 @@ pub const options: listener.Options = listener.Options {
   shutdown_timeout: 4s,
 }
 
-pub fn handle_connection(edit connection: listener.Connection, roster: Roster) {
+pub fn handle_connection(edit connection: listener.Connection, office: Office, roster: Roster) {
   connection.mark_idle()
   first_line = connection.read_line(max_line_size)
   caller = authenticate(connection.socket, roster, first_line) catch reason {
@@ -31,7 +32,7 @@ pub fn handle_connection(edit connection: listener.Connection, roster: Roster) {
   loop {
     connection.mark_idle()  // A shutdown doesn't wait for a connection that is between requests.
     line = connection.read_line(max_line_size)
-    reply = carry_out(caller, protocol.parse(line)) catch e {
+    reply = carry_out(office, caller, protocol.parse(line)) catch e {
       match e {
         // The client may be speaking another protocol, so its later lines mustn't run as commands.
         Rejection(:unknown) => return connection.send("ERR unknown\n")
@@ -53,10 +54,10 @@ fn authenticate(socket: net.Conn, roster: Roster, line: [u8]) -> Staff {
 }
 
 // Runs the request as one change to the store, which saves nothing if it's rejected.
-fn carry_out(caller: Staff, request: Request) -> Text {
+fn carry_out(office: Office, caller: Staff, request: Request) -> Text {
   database.change(
     rules.no_caller(),
-    (state, tx) => commands.run(edit state, caller.role, caller.name, request, tx.now),
+    (state, tx) => commands.run(edit state, office, caller.role, caller.name, request, tx.now),
   )
 }
 

@@ -1,0 +1,16 @@
+// The office's settings. Times are kept as Moments, and are only local in requests and replies.
+import time
+import zone
+import ./policy { Policy }
+
+pub data Office { policy: Policy, time_zone: zone.Zone }
+
+pub fn Office.date(self, now: Moment) -> time.Date { @time_zone.to_local(now).date }
+
+// Returns when the office's clocks show this time today. If they're changed around then, it's the
+// later reading, so that the change makes nobody late.
+pub fn Office.today_at(self, time_of_day: time.TimeOfDay, now: Moment) -> Moment {
+  match @time_zone.to_moment(zone.LocalTime { date: @date(now), time: time_of_day }) {
+    :unique(moment) | :ambiguous(_, moment) | :skipped(_, moment) => moment
+  }
+}

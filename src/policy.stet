@@ -1,0 +1,23 @@
+// The office's grace periods, and the priority that a party gets under them.
+
+pub type Period = Duration where 0s <= it <= 12h, "must be from 0s to 12h"
+
+// main.stet says what each one means.
+pub data Policy { early_grace: Period, late_grace: Period, family_head_start: Period }
+
+// Why a party is queuing with the walk-ins.
+pub type WalkIn = no_appointment | missed_appointment
+
+pub type Priority = appointment(time: Moment) | walk_in(reason: WalkIn, since: Moment)
+
+pub fn Policy.priority_on_arrival(self, appointment: Moment?, now: Moment) -> Priority {
+  // An appointment counts however early its party is, and until its grace period has ended.
+  claim if appointment is some(time) and now <= time + @late_grace {
+    result == :appointment(time)
+  } else {
+    result is :walk_in(_, since) and since == now
+  }
+
+  time = appointment else return :walk_in(:no_appointment, now)
+  if now > time + @late_grace { :walk_in(:missed_appointment, now) } else { :appointment(time) }
+}
