@@ -55,6 +55,10 @@ fn run_for_clerk(
       state.finish(own_counter(state, clerk), number)
       "OK"
     }
+    :defer(number, reason) => {
+      deadline = state.defer(own_counter(state, clerk), number, reason, office.policy, now)
+      "OK {office.clock_text(deadline)}"
+    }
   }
 }
 
@@ -75,6 +79,7 @@ fn run_for_reception(
       number = state.check_in(members, priority)
       if priority is :walk_in(:missed_appointment, _) { "OK {number} late" } else { "OK {number}" }
     }
+    :come_back(number) => if state.come_back(number, now) { "OK kept" } else { "OK late" }
     :leave(number) => {
       state.leave(number)
       "OK"

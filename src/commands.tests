@@ -67,10 +67,47 @@ test "a party is called, recalled, served and done, in that order" {
 
 test "a clerk can't act on another counter's party, or on one that hasn't been called" {
   var office = office_with_a_call()
-  command = each("RECALL", "SERVE", "DONE")
-  expect office.clerk("bob", "{command} 1") == "ERR not_yours"
-  expect office.clerk("ann", "{command} 2") == "ERR not_yours"
-  expect office.clerk("cy", "{command} 1") == "ERR closed"
+  command = each("RECALL N", "SERVE N", "DONE N", "DEFER N photo")
+  expect office.clerk("bob", command.replace(" N", " 1")) == "ERR not_yours"
+  expect office.clerk("ann", command.replace(" N", " 2")) == "ERR not_yours"
+  expect office.clerk("cy", command.replace(" N", " 1")) == "ERR closed"
+}
+
+test "a deferred party keeps its place until its deadline, and after that goes to the back" {
+  (back_at, reply, order) =
+    each(("09:30", "OK kept", [1, 2, 3]), ("09:30:00.001", "OK late", [2, 3, 1]))
+  var office = office_with_a_call()
+  expect office.clerk("ann", "SERVE 1") == "OK"
+  expect office.clerk("ann", "DEFER 1 photo") == "OK 09:30"
+  office.check_in([("09:20", "WALKIN lost")])
+  expect office.calling_order() == [2, 3]
+
+  office.set_time(back_at)
+  expect office.reception("RETURN 1") == reply
+  expect office.reception("RETURN 1") == "ERR not_away"
+  expect office.calling_order() == order
+}
+
+test "a party is only absent if it has been recalled, and hasn't come to the counter" {
+  var office = office_with_a_call()
+  expect office.clerk("ann", "DEFER 1 absent") == "ERR recall_first"
+  expect office.clerk("ann", "RECALL 1") == "OK 2"
+  expect office.clerk("ann", "DEFER 1 absent") == "OK 09:30"
+
+  expect office.clerk("ann", "CALL") == "OK 2 lost"
+  for line in ["RECALL 2", "SERVE 2"] { expect office.clerk("ann", line).starts_with("OK") }
+  expect office.clerk("ann", "DEFER 2 absent") == "ERR serving"
+}
+
+test "an early arrival that's deferred keeps its appointment, and still can't pass a due one" {
+  var office = TestOffice {}
+  office.check_in([("09:00", "APPOINTMENT 11:00 lost")])
+  for line in ["SIGNIN 1 lost", "CALL"] { expect office.clerk("ann", line).starts_with("OK") }
+  expect office.clerk("ann", "DEFER 1 papers") == "OK 11:10"
+
+  office.check_in([("10:00", "WALKIN lost"), ("10:58", "APPOINTMENT 10:55 lost")])
+  expect office.reception("RETURN 1") == "OK kept"
+  expect office.calling_order() == [3, 1, 2]
 }
 
 test "when reception closes a counter, its party keeps its place" {
@@ -104,6 +141,7 @@ test "a malformed request is told why" {
     ("SIGNIN 99999999999999999999 lost", "args"),
     ("SIGNIN 1 lost+", "service"),
     ("WALKIN{" lost".repeat(21)}", "args"),
+    ("DEFER 1 lunch", "args"),
     ("APPOINTMENT", "args"),
     ("APPOINTMENT 10:00", "args"),
     ("APPOINTMENT 24:00 lost", "args"),

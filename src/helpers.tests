@@ -8,7 +8,12 @@ import ./protocol
 import ./staff { Role }
 import ./state { State }
 
-pub const usual_policy = Policy { early_grace: 5m, late_grace: 10m, family_head_start: 10m }
+pub const usual_policy = Policy {
+  early_grace: 5m,
+  late_grace: 10m,
+  return_grace: 30m,
+  family_head_start: 10m,
+}
 
 pub const all_services = "first+renewal+child+lost+urgent+collection"
 

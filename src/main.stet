@@ -18,6 +18,7 @@ data Options is cli.Cli {
   data: cli.File?,                  // the folder that holds the queue (data by default)
   early_grace: Period = 5m,         // how long before its time an appointment passes the walk-ins
   late_grace: Period = 10m,         // how late a party may be and still keep its appointment
+  return_grace: Period = 30m,       // how long a deferred party may be away and keep its priority
   family_head_start: Period = 10m,  // how much earlier a walk-in family counts as having come
 }
 
@@ -27,6 +28,7 @@ fn main() {
   policy = Policy {
     early_grace: options.early_grace,
     late_grace: options.late_grace,
+    return_grace: options.return_grace,
     family_head_start: options.family_head_start,
   }
 

@@ -1,7 +1,7 @@
 // These tests run the real main on a simulated network, disk and clock.
 import tasks
 import server/scenarios {
-  checkpoint, power_loss, send_sigterm, set_disk_fault, start, wait, write_bytes,
+  checkpoint, move_clock, power_loss, send_sigterm, set_disk_fault, start, wait, write_bytes,
 }
 
 with scenarios
@@ -158,5 +158,25 @@ test "whatever fails, a party is either called or still waiting, and a confirmed
     was_saved = outcome == ("OK called 1 lost", "OK none")
     was_dropped = outcome == ("OK free", "OK 1 lost")
     expect was_saved or (was_dropped and reply != "OK 1 lost")
+  })
+}
+
+test "a deferred party's priority and deadline survive a power failure" {
+  (away_for, reply, next) = each((29m, "OK kept", "OK 1 lost"), (31m, "OK late", "OK 2 first"))
+  with_server(() => {
+    connect_reception("desk")
+    connect_clerk("ann", "ann")
+    for line in ["WALKIN lost", "WALKIN first"] { expect send("desk", line).starts_with("OK") }
+    for line in ["SIGNIN 1 lost+first", "CALL", "DEFER 1 photo"] {
+      expect send("ann", line).starts_with("OK")
+    }
+
+    power_loss()
+    move_clock(away_for)
+    start([])
+    connect_reception("desk again")
+    connect_clerk("ann again", "ann")
+    expect send("desk again", "RETURN 1") == reply
+    expect send("ann again", "CALL") == next
   })
 }

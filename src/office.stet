@@ -14,3 +14,6 @@ pub fn Office.today_at(self, time_of_day: time.TimeOfDay, now: Moment) -> Moment
     :unique(moment) | :ambiguous(_, moment) | :skipped(_, moment) => moment
   }
 }
+
+// Drops the seconds, so a deadline is never shown as later than it is.
+pub fn Office.clock_text(self, moment: Moment) -> Text { @time_zone.format("%H:%M", moment) }

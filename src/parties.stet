@@ -1,15 +1,19 @@
 // A party is one person, or a family that's served together under one number.
 import ./counters { CounterId }
-import ./policy { Priority }
+import ./policy { Policy, Priority }
 import ./rejection { Rejection }
 import ./services { Members }
 
 pub type Number = distinct Int
 
+// Why a party was sent away, or that it didn't answer its call.
+pub type Deferral = photo | papers | absent
+
 pub type Status =
   | waiting
   | called(counter: CounterId, calls: Int)
   | serving(counter: CounterId, since: Moment)
+  | away(reason: Deferral, deadline: Moment)
 
 pub data Party { members: Members, priority: Priority, status: Status = :waiting }
 
@@ -19,7 +23,7 @@ pub fn Party.is_family(self) -> Bool { @members.size > 1 }
 pub fn Party.counter(self) -> CounterId? {
   match @status {
     :called(counter, _) | :serving(counter, _) => counter
-    :waiting => none
+    :waiting | :away(_, _) => none
   }
 }
 
@@ -33,4 +37,25 @@ pub fn Party.recall(edit self) -> Int {
 pub fn Party.serve(edit self, now: Moment) {
   :called(counter, _) = @status else fail Rejection.serving
   @status = :serving(counter, now)
+}
+
+// Sends the party away from its counter, and returns when it has to be back.
+pub fn Party.defer(edit self, reason: Deferral, policy: Policy, now: Moment) -> Moment {
+  if reason is :absent {
+    :called(_, calls) = @status else fail Rejection.serving
+    if calls < 2 { fail Rejection.recall_first }
+  }
+
+  deadline = policy.return_deadline(@priority, now)
+  @status = :away(reason, deadline)
+  deadline
+}
+
+// Returns whether the party was in time.
+pub fn Party.come_back(edit self, now: Moment) -> Bool {
+  :away(_, deadline) = @status else fail Rejection.not_away
+  is_in_time = now <= deadline
+  if not is_in_time { @priority = :walk_in(:returned_late, now) }
+  @status = :waiting
+  is_in_time
 }

@@ -3,10 +3,15 @@
 pub type Period = Duration where 0s <= it <= 12h, "must be from 0s to 12h"
 
 // main.stet says what each one means.
-pub data Policy { early_grace: Period, late_grace: Period, family_head_start: Period }
+pub data Policy {
+  early_grace: Period,
+  late_grace: Period,
+  return_grace: Period,
+  family_head_start: Period,
+}
 
 // Why a party is queuing with the walk-ins.
-pub type WalkIn = no_appointment | missed_appointment
+pub type WalkIn = no_appointment | missed_appointment | returned_late
 
 pub type Priority = appointment(time: Moment) | walk_in(reason: WalkIn, since: Moment)
 
@@ -20,4 +25,17 @@ pub fn Policy.priority_on_arrival(self, appointment: Moment?, now: Moment) -> Pr
 
   time = appointment else return :walk_in(:no_appointment, now)
   if now > time + @late_grace { :walk_in(:missed_appointment, now) } else { :appointment(time) }
+}
+
+// Returns the last moment at which a party that's sent away now can come back to its place.
+pub fn Policy.return_deadline(self, priority: Priority, now: Moment) -> Moment {
+  claim result >= now + @return_grace
+
+  // Being called early never costs a party an appointment that it could still have arrived for.
+  claim if priority is :appointment(time) { result >= time + @late_grace }
+
+  match priority {
+    :appointment(time) => max(now + @return_grace, time + @late_grace)
+    :walk_in(_, _) => now + @return_grace
+  }
 }

@@ -1,7 +1,7 @@
 // Parses a line into a request. README.md lists the commands.
 import time
 import ./counters { CounterId }
-import ./parties { Number }
+import ./parties { Deferral, Number }
 import ./rejection { Rejection }
 import ./services { Member, Members, Service }
 import ./staff { Role }
@@ -15,9 +15,11 @@ pub type ClerkCommand =
   | recall(Number)
   | serve(Number)
   | finish(Number)
+  | defer(Number, Deferral)
 
 pub type ReceptionCommand =
   | check_in(appointment: time.TimeOfDay?, members: Members)
+  | come_back(Number)
   | leave(Number)
   | close(CounterId)
 
@@ -39,9 +41,11 @@ pub fn parse(line: [u8]) -> Request {
     ["RECALL", number] => :clerk(:recall(parse_number(number)))
     ["SERVE", number] => :clerk(:serve(parse_number(number)))
     ["DONE", number] => :clerk(:finish(parse_number(number)))
+    ["DEFER", number, reason] => :clerk(:defer(parse_number(number), parse_deferral(reason)))
     ["WALKIN", ..] => :reception(:check_in(none, parse_members(words[1..])))
     ["APPOINTMENT", booked, ..] =>
       :reception(:check_in(parse_time(booked), parse_members(words[2..])))
+    ["RETURN", number] => :reception(:come_back(parse_number(number)))
     ["LEAVE", number] => :reception(:leave(parse_number(number)))
     ["CLOSE", counter] => :reception(:close(parse_counter(counter)))
     [word, ..] if is_command(word) => fail Rejection.args
@@ -50,8 +54,8 @@ pub fn parse(line: [u8]) -> Request {
 }
 
 fn is_command(word: Str) -> Bool {
-  word is "SIGNIN" | "SIGNOUT" | "CALL" | "RECALL" | "SERVE" | "DONE" | "WALKIN" | "APPOINTMENT"
-    | "LEAVE" | "CLOSE"
+  word is "SIGNIN" | "SIGNOUT" | "CALL" | "RECALL" | "SERVE" | "DONE" | "DEFER" | "WALKIN"
+    | "APPOINTMENT" | "RETURN" | "LEAVE" | "CLOSE"
 }
 
 fn parse_digits(word: Str) -> Int { word.parse_digits(10) else fail Rejection.args }
@@ -63,6 +67,8 @@ fn parse_counter(word: Str) -> CounterId {
 }
 
 fn parse_time(word: Str) -> time.TimeOfDay { time.TimeOfDay.parse(word) else fail Rejection.args }
+
+fn parse_deferral(word: Str) -> Deferral { Deferral.from_name(word) else fail Rejection.args }
 
 // Each word is one member's needs.
 fn parse_members(words: [Str]) -> Members {

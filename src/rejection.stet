@@ -1,18 +1,20 @@
 // Why a request was rejected. The client gets "ERR" and the case's name.
 pub type Rejection =
-  | auth         // The connection didn't begin with AUTH and a valid token.
-  | try_later    // Too many wrong tokens have come from this address.
-  | forbidden    // The command is for the other role.
-  | unknown      // There's no such command.
-  | args         // It has the wrong number of arguments, or one is malformed.
-  | service      // There's no such service.
-  | full         // The waiting room is full.
-  | taken        // Another clerk is signed in to that counter.
-  | signed_in    // The clerk is signed in to another counter.
-  | closed       // The clerk isn't signed in, or nobody is signed in to that counter.
-  | busy         // The counter has a party.
-  | missing      // No party in the office has that number.
-  | not_yours    // The party isn't at this clerk's counter.
-  | serving      // The party is already being served.
-  | not_serving  // The party has been called, but isn't being served yet.
-  | at_counter   // The party is at a counter.
+  | auth          // The connection didn't begin with AUTH and a valid token.
+  | try_later     // Too many wrong tokens have come from this address.
+  | forbidden     // The command is for the other role.
+  | unknown       // There's no such command.
+  | args          // It has the wrong number of arguments, or one is malformed.
+  | service       // There's no such service.
+  | full          // The waiting room is full.
+  | taken         // Another clerk is signed in to that counter.
+  | signed_in     // The clerk is signed in to another counter.
+  | closed        // The clerk isn't signed in, or nobody is signed in to that counter.
+  | busy          // The counter has a party.
+  | missing       // No party in the office has that number.
+  | not_yours     // The party isn't at this clerk's counter.
+  | serving       // The party is already being served.
+  | not_serving   // The party has been called, but isn't being served yet.
+  | at_counter    // The party is at a counter.
+  | recall_first  // A party can't be marked absent until it has been recalled.
+  | not_away      // The party hasn't been deferred.

@@ -2,7 +2,7 @@
 import server/saved_state
 import server/store
 import ./counters { Counter, CounterId }
-import ./parties { Number, Party }
+import ./parties { Deferral, Number, Party }
 import ./policy { Policy, Priority }
 import ./queue { Entry }
 import ./rejection { Rejection }
@@ -106,6 +106,21 @@ pub fn State.finish(edit self, id: CounterId, number: Number) {
   @parties.remove(number)
 }
 
+// Returns when the party has to be back.
+pub fn State.defer(
+  edit self,
+  id: CounterId,
+  number: Number,
+  reason: Deferral,
+  policy: Policy,
+  now: Moment,
+) -> Moment {
+  var party = @own_party(id, number)
+  deadline = party.defer(reason, policy, now)
+  @parties.put(number, party)
+  deadline
+}
+
 fn State.own_party(self, id: CounterId, number: Number) -> Party {
   party = @party(number)
   if party.counter() != id { fail Rejection.not_yours }
@@ -121,6 +136,14 @@ pub fn State.check_in(edit self, members: Members, priority: Priority) -> Number
   number = Number(@last_number)
   @parties.insert(number, Party { members, priority })
   number
+}
+
+// Puts a deferred party back in the queue, and returns whether it was in time.
+pub fn State.come_back(edit self, number: Number, now: Moment) -> Bool {
+  var party = @party(number)
+  is_in_time = party.come_back(now)
+  @parties.put(number, party)
+  is_in_time
 }
 
 // Removes a party that has given up. One that's at a counter is its clerk's to deal with.
