@@ -16,6 +16,7 @@ pub fn run(
   request: Request,
   now: Moment,
 ) -> Text {
+  state.move_to(office.date(now))
   match (role, request) {
     (:clerk, :clerk(command)) => run_for_clerk(edit state, office, name, command, now)
     (:reception, :reception(command)) => run_for_reception(edit state, office, command, now)

@@ -129,6 +129,26 @@ test "a party that leaves isn't called, and its number isn't given again" {
   expect office.reception("WALKIN lost") == "OK 3"
 }
 
+test "a new day starts with an empty office, and with number 1" {
+  var office = office_with_a_call()
+  office.set_time("23:59:59.999")
+  expect office.reception("WALKIN lost") == "OK 3"
+
+  office.now += 1ms
+  expect office.clerk("ann", "SERVE 1") == "ERR closed"
+  expect office.reception("WALKIN first") == "OK 1"
+  expect office.calling_order() == [1]
+}
+
+test "a clock that's a day behind for a while doesn't empty the office" {
+  var office = TestOffice { now: Moment.epoch() + 48h }
+  expect office.reception("WALKIN lost") == "OK 1"
+  office.now -= 24h
+  expect office.clerk("ann", "SIGNIN 1 lost") == "OK free"
+  office.now += 24h
+  expect office.clerk("ann", "CALL") == "OK 1 lost"
+}
+
 test "a malformed request is told why" {
   var office = TestOffice {}
   for (line, rejection) in [

@@ -1,4 +1,5 @@
 // The saved state of the office, and every way to change it.
+import time
 import server/saved_state
 import server/store
 import ./counters { Counter, CounterId }
@@ -11,6 +12,7 @@ import ./services { Members, Service }
 pub const max_parties = 1_000
 
 pub type State {
+  pub readonly day: time.Date = time.Date { year: 1970, month: 1, day: 1 },
   pub readonly last_number: Int = 0,
   pub readonly parties: store.Table<Number, Party> = store.Table(),
   pub readonly counters: store.Table<CounterId, Counter> = store.Table(),
@@ -25,6 +27,16 @@ pub State is saved_state.Stored {
 pub const database = saved_state.Database<State>.new()
 
 pub fn State.new() -> State { State {} }
+
+// Empties the office on a new day, or yesterday's appointments would head the queue. An earlier
+// date doesn't count, since a machine may boot with its clock behind.
+pub fn State.move_to(edit self, today: time.Date) {
+  if today <= @day { return }
+  @day = today
+  @last_number = 0
+  @parties.clear()
+  @counters.clear()
+}
 
 // ## Lookups
 
