@@ -1,26 +1,18 @@
-// Carries out requests, and words their replies. Nothing here waits or uses a port.
+// Carries out the requests that change something, and words their replies. Nothing here waits or
+// uses a port.
 import ./counters { CounterId }
 import ./office { Office }
-import ./protocol { ClerkCommand, ReceptionCommand, Request }
+import ./protocol { ClerkCommand, Command, ReceptionCommand }
 import ./rejection { Rejection }
 import ./services { members_text }
-import ./staff { Role }
 import ./state { State }
 
 // If this fails, discard the State.
-pub fn run(
-  edit state: State,
-  office: Office,
-  role: Role,
-  name: Str,
-  request: Request,
-  now: Moment,
-) -> Text {
+pub fn run(edit state: State, office: Office, caller: Str, command: Command, now: Moment) -> Text {
   state.move_to(office.date(now))
-  match (role, request) {
-    (:clerk, :clerk(command)) => run_for_clerk(edit state, office, name, command, now)
-    (:reception, :reception(command)) => run_for_reception(edit state, office, command, now)
-    (:clerk, :reception(_)) | (:reception, :clerk(_)) => fail Rejection.forbidden
+  match command {
+    :clerk(action) => run_for_clerk(edit state, office, caller, action, now)
+    :reception(action) => run_for_reception(edit state, office, action, now)
   }
 }
 

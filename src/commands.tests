@@ -135,6 +135,7 @@ test "a new day starts with an empty office, and with number 1" {
   expect office.reception("WALKIN lost") == "OK 3"
 
   office.now += 1ms
+  expect office.reception("QUEUE") == "OK 0"
   expect office.clerk("ann", "SERVE 1") == "ERR closed"
   expect office.reception("WALKIN first") == "OK 1"
   expect office.calling_order() == [1]
@@ -166,6 +167,7 @@ test "a malformed request is told why" {
     ("APPOINTMENT 10:00", "args"),
     ("APPOINTMENT 24:00 lost", "args"),
     ("WALKIN lost", "forbidden"),
+    ("QUEUE", "forbidden"),
   ] {
     expect office.clerk("ann", line) == "ERR {rejection}"
   }

@@ -5,6 +5,7 @@ import ./commands
 import ./office { Office }
 import ./policy { Policy }
 import ./protocol
+import ./queries
 import ./staff { Role }
 import ./state { State }
 
@@ -31,7 +32,12 @@ pub fn TestOffice.clerk(edit self, name: Str, line: Str) -> Text { @send(:clerk,
 fn TestOffice.send(edit self, role: Role, name: Str, line: Str) -> Text {
   office = Office { policy: usual_policy, time_zone: zone.Zone.new_utc() }
   var draft = copy @state
-  reply = commands.run(edit draft, office, role, name, protocol.parse(line), @now) catch e {
+  reply = {
+    match protocol.parse(line, role) {
+      :query(query) => queries.answer(draft, office, query, @now)
+      :command(command) => commands.run(edit draft, office, name, command, @now)
+    }
+  } catch e {
     return "ERR {e.name}"
   }
 

@@ -72,11 +72,12 @@ test "a line that isn't a command closes the connection, and the lines after it 
   })
 }
 
-test "a request that can't be saved isn't confirmed" {
+test "a request that can't be saved isn't confirmed, and the queue can still be read" {
   with_server(() => {
     for connection in ["first", "second"] { connect_reception(connection) }
     set_disk_fault(:full)
     expect hangs_up("first", "WALKIN lost", "ERR down")
+    expect send("second", "QUEUE") == "OK 0"
 
     set_disk_fault(:ok)
     expect send("second", "WALKIN lost") == "OK 1"

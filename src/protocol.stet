@@ -6,7 +6,9 @@ import ./rejection { Rejection }
 import ./services { Member, Members, Service }
 import ./staff { Role }
 
-pub type Request = clerk(ClerkCommand) | reception(ReceptionCommand)
+pub type Request = command(Command) | query(Query)
+
+pub type Command = clerk(ClerkCommand) | reception(ReceptionCommand)
 
 pub type ClerkCommand =
   | sign_in(counter: CounterId, services: List<Service>)
@@ -23,6 +25,8 @@ pub type ReceptionCommand =
   | leave(Number)
   | close(CounterId)
 
+pub type Query = list | explain(Number)
+
 // Reads a connection's first line, and returns the role and the token.
 pub fn parse_auth(line: [u8]) -> (Role, Text) {
   text = line.utf8() else fail Rejection.auth
@@ -30,9 +34,32 @@ pub fn parse_auth(line: [u8]) -> (Role, Text) {
   (Role.from_name(role) else fail Rejection.auth, token)
 }
 
-pub fn parse(line: [u8]) -> Request {
+// Reads a request from someone who has this role.
+pub fn parse(line: [u8], role: Role) -> Request {
+  // Only clerks can work a counter, and only reception can do anything else.
+  claim if succeeds { (result is :command(:clerk(_))) == (role is :clerk) }
+
+  request = parse_request(line)
+  needed: Role = match request {
+    :command(:clerk(_)) => :clerk
+    :command(:reception(_)) | :query(_) => :reception
+  }
+
+  if role != needed { fail Rejection.forbidden }
+  request
+}
+
+fn parse_request(line: [u8]) -> Request {
   text = line.utf8() else fail Rejection.unknown
   words = text.words().list()
+  match words {
+    ["QUEUE"] => :query(:list)
+    ["WHY", number] => :query(:explain(parse_number(number)))
+    else => :command(parse_command(words))
+  }
+}
+
+fn parse_command(words: [Str]) -> Command {
   match words {
     ["SIGNIN", counter, offered] =>
       :clerk(:sign_in(parse_counter(counter), parse_services(offered)))
@@ -55,7 +82,7 @@ pub fn parse(line: [u8]) -> Request {
 
 fn is_command(word: Str) -> Bool {
   word is "SIGNIN" | "SIGNOUT" | "CALL" | "RECALL" | "SERVE" | "DONE" | "DEFER" | "WALKIN"
-    | "APPOINTMENT" | "RETURN" | "LEAVE" | "CLOSE"
+    | "APPOINTMENT" | "RETURN" | "LEAVE" | "CLOSE" | "QUEUE" | "WHY"
 }
 
 fn parse_digits(word: Str) -> Int { word.parse_digits(10) else fail Rejection.args }

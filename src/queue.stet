@@ -36,6 +36,13 @@ fn rank(entry: Entry, policy: Policy, now: Moment) -> (Int, Moment, Number) {
   (Int(band(party, policy, now)), queue_time(party, policy), number)
 }
 
+// Returns the waiting parties, from first to last.
+pub fn in_order(entries: [Entry], policy: Policy, now: Moment) -> List<Entry> {
+  entries
+    .filter(((_, party)) => party.status is :waiting)
+    .sorted_by(entry => rank(entry, policy, now))
+}
+
 // Returns the first waiting party that this counter can serve.
 pub fn next_for(counter: Counter, entries: [Entry], policy: Policy, now: Moment) -> Entry? {
   entries

@@ -28,10 +28,12 @@ pub const database = saved_state.Database<State>.new()
 
 pub fn State.new() -> State { State {} }
 
-// Empties the office on a new day, or yesterday's appointments would head the queue. An earlier
-// date doesn't count, since a machine may boot with its clock behind.
+// An earlier date doesn't count, since a machine may boot with its clock behind.
+pub fn State.is_stale(self, today: time.Date) -> Bool { today > @day }
+
+// Empties the office on a new day, or yesterday's appointments would head the queue.
 pub fn State.move_to(edit self, today: time.Date) {
-  if today <= @day { return }
+  if not @is_stale(today) { return }
   @day = today
   @last_number = 0
   @parties.clear()
@@ -50,8 +52,10 @@ pub fn State.party_at(self, id: CounterId) -> Entry? {
   @entries().first_where(((_, party)) => party.counter() == id)
 }
 
+pub fn State.open_counters(self) -> List<(CounterId, Counter)> { @counters.all().to_list() }
+
 pub fn State.counter_of(self, clerk: Str) -> CounterId? {
-  (id, _) = try @counters.all().to_list().first_where(((_, counter)) => counter.clerk == clerk)
+  (id, _) = try @open_counters().first_where(((_, counter)) => counter.clerk == clerk)
   id
 }
 

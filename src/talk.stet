@@ -5,7 +5,8 @@ import server/listener
 import server/rules
 import ./commands
 import ./office { Office }
-import ./protocol { Request }
+import ./protocol
+import ./queries
 import ./rejection { Rejection }
 import ./staff { Roster, Staff }
 import ./state { database }
@@ -32,7 +33,7 @@ pub fn handle_connection(edit connection: listener.Connection, office: Office, r
   loop {
     connection.mark_idle()  // A shutdown doesn't wait for a connection that is between requests.
     line = connection.read_line(max_line_size)
-    reply = carry_out(office, caller, protocol.parse(line)) catch e {
+    reply = respond(office, caller, line) catch e {
       match e {
         // The client may be speaking another protocol, so its later lines mustn't run as commands.
         Rejection(:unknown) => return connection.send("ERR unknown\n")
@@ -53,12 +54,14 @@ fn authenticate(socket: net.Conn, roster: Roster, line: [u8]) -> Staff {
   roster.authenticate(socket, role, token)
 }
 
-// Runs the request as one change to the store, which saves nothing if it's rejected.
-fn carry_out(office: Office, caller: Staff, request: Request) -> Text {
-  database.change(
-    rules.no_caller(),
-    (state, tx) => commands.run(edit state, office, caller.role, caller.name, request, tx.now),
-  )
+// A command is one change to the store, which saves nothing if it's rejected.
+fn respond(office: Office, caller: Staff, line: [u8]) -> Text {
+  match protocol.parse(line, caller.role) {
+    :query(query) => queries.answer(database.state(), office, query, Clock.now())
+    :command(command) => database.change(rules.no_caller(), (state, tx) => {
+      commands.run(edit state, office, caller.name, command, tx.now)
+    })
+  }
 }
 
 pub fn send_goodbye(socket: net.Conn, reason: listener.EndReason) {

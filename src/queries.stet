@@ -1,0 +1,20 @@
+// The requests that only read. They don't need the disk, so they work while it's failing.
+import ./explain
+import ./office { Office }
+import ./protocol { Query }
+import ./state { State }
+
+pub fn answer(saved: State, office: Office, query: Query, now: Moment) -> Text {
+  // Until the day's first command, what's saved is an earlier day's.
+  state = if saved.is_stale(office.date(now)) { State.new() } else { saved }
+  match query {
+    :list => listing(explain.everyone(state, office, now))
+    :explain(number) => listing(explain.position(state, number, office, now))
+  }
+}
+
+fn listing(lines: [Text]) -> Text {
+  var reply = "OK {lines.size}"
+  for line in lines { reply.add("\n{line}") }
+  reply
+}
