@@ -25,7 +25,7 @@ pub type ReceptionCommand =
   | leave(Number)
   | close(CounterId)
 
-pub type Query = list | explain(Number)
+pub type Query = list | explain(Number) | estimate(Number)
 
 // Reads a connection's first line, and returns the role and the token.
 pub fn parse_auth(line: [u8]) -> (Role, Text) {
@@ -55,6 +55,7 @@ fn parse_request(line: [u8]) -> Request {
   match words {
     ["QUEUE"] => :query(:list)
     ["WHY", number] => :query(:explain(parse_number(number)))
+    ["WAIT", number] => :query(:estimate(parse_number(number)))
     else => :command(parse_command(words))
   }
 }
@@ -82,7 +83,7 @@ fn parse_command(words: [Str]) -> Command {
 
 fn is_command(word: Str) -> Bool {
   word is "SIGNIN" | "SIGNOUT" | "CALL" | "RECALL" | "SERVE" | "DONE" | "DEFER" | "WALKIN"
-    | "APPOINTMENT" | "RETURN" | "LEAVE" | "CLOSE" | "QUEUE" | "WHY"
+    | "APPOINTMENT" | "RETURN" | "LEAVE" | "CLOSE" | "QUEUE" | "WHY" | "WAIT"
 }
 
 fn parse_digits(word: Str) -> Int { word.parse_digits(10) else fail Rejection.args }

@@ -1,4 +1,5 @@
 // The requests that only read. They don't need the disk, so they work while it's failing.
+import ./estimate
 import ./explain
 import ./office { Office }
 import ./protocol { Query }
@@ -10,6 +11,10 @@ pub fn answer(saved: State, office: Office, query: Query, now: Moment) -> Text {
   match query {
     :list => listing(explain.everyone(state, office, now))
     :explain(number) => listing(explain.position(state, number, office, now))
+    :estimate(number) => {
+      wait = estimate.wait_for(state, number, office.policy, now)
+      "OK {wait.round_up(1m) / 1m}"
+    }
   }
 }
 

@@ -18,3 +18,5 @@ pub type Rejection =
   | at_counter    // The party is at a counter.
   | recall_first  // A party can't be marked absent until it has been recalled.
   | not_away      // The party hasn't been deferred.
+  | not_waiting   // The party is at a counter, or away.
+  | no_counter    // No open counter can serve the party.
