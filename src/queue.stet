@@ -45,6 +45,17 @@ pub fn in_order(entries: [Entry], policy: Policy, now: Moment) -> List<Entry> {
 
 // Returns the first waiting party that this counter can serve.
 pub fn next_for(counter: Counter, entries: [Entry], policy: Policy, now: Moment) -> Entry? {
+  claim if result is some((_, chosen)) {
+    every (_, other) in entries {
+      if other.status is :waiting
+          and counter.can_serve(other.members)
+          and other.priority is :appointment(time)
+          and time <= now {
+        chosen.priority is :appointment(chosen_time) and chosen_time <= time
+      }
+    }
+  }
+
   entries
     .filter(((_, party)) => party.status is :waiting and counter.can_serve(party.members))
     .min_by(entry => rank(entry, policy, now))

@@ -40,6 +40,24 @@ pub fn State.move_to(edit self, today: time.Date) {
   @counters.clear()
 }
 
+// ## Terms for claims
+
+spec fn State.is_free(self, id: CounterId) -> Bool {
+  every number: Number {
+    if @parties.row(number) is some(party) { party.counter() != id }
+  }
+}
+
+spec fn State.handles(self, id: CounterId, party: Party) -> Bool {
+  @counters.row(id) is some(counter) and every member in party.members {
+    every need in member.needs { counter.services.has(need) }
+  }
+}
+
+spec fn State.could_call(self, id: CounterId, number: Number) -> Bool {
+  @parties.row(number) is some(party) and party.status is :waiting and @handles(id, party)
+}
+
 // ## Lookups
 
 pub fn State.entries(self) -> List<Entry> { @parties.all().to_list() }
@@ -49,6 +67,12 @@ pub fn State.party(self, number: Number) -> Party {
 }
 
 pub fn State.party_at(self, id: CounterId) -> Entry? {
+  claim if result is some((number, party)) {
+    @parties.row(number) == party and party.counter() == id
+  } else {
+    @is_free(id)
+  }
+
   @entries().first_where(((_, party)) => party.counter() == id)
 }
 
@@ -95,6 +119,34 @@ pub fn State.close(edit self, id: CounterId) {
 
 // Calls the next party to a counter. Returns none if it can serve nobody who is waiting.
 pub fn State.call_next(edit self, id: CounterId, policy: Policy, now: Moment) -> Entry? {
+  // An open counter that's free can always call.
+  claim succeeds == ((old @counters).row(id) is not none and (old self).is_free(id))
+
+  // The party was waiting, and this counter handles every need of every member.
+  claim if succeeds and result is some((number, party)) {
+    (old self).could_call(id, number)
+      and (old @parties).row(number) is some(was)
+      and party == Party { ..was, status: :called(id, 1) }
+      and @parties.row(number) == party
+      and @parties.differs_only_at(old @parties, number)
+  }
+
+  // A due appointment that this counter could call only waits for one that's due no later.
+  claim if succeeds and result is some((_, party)) {
+    every other: Number {
+      if (old self).could_call(id, other)
+          and (old @parties).row(other)?.priority is some(:appointment(time))
+          and time <= now {
+        party.priority is :appointment(called_time) and called_time <= time
+      }
+    }
+  }
+
+  // A clerk is only told that there's nobody if that's so.
+  claim if succeeds and result is none {
+    every other: Number { not (old self).could_call(id, other) }
+  }
+
   counter = @counters.get(id) else fail Rejection.closed
   if @party_at(id) is not none { fail Rejection.busy }
 
@@ -131,6 +183,14 @@ pub fn State.defer(
   policy: Policy,
   now: Moment,
 ) -> Moment {
+  // The party keeps its priority while it's away, and has at least the whole grace period.
+  claim if succeeds {
+    (old @parties).row(number) is some(was)
+      and @parties.row(number) == Party { ..was, status: :away(reason, result) }
+      and result >= now + policy.return_grace
+      and if was.priority is :appointment(time) { result >= time + policy.late_grace }
+  }
+
   var party = @own_party(id, number)
   deadline = party.defer(reason, policy, now)
   @parties.put(number, party)
@@ -156,6 +216,13 @@ pub fn State.check_in(edit self, members: Members, priority: Priority) -> Number
 
 // Puts a deferred party back in the queue, and returns whether it was in time.
 pub fn State.come_back(edit self, number: Number, now: Moment) -> Bool {
+  // A party that's back by its deadline is always let in, and is waiting just as it was before.
+  claim if (old @parties).row(number) is some(was) and was.status is :away(_, deadline) {
+    succeeds
+      and result == (now <= deadline)
+      and if result { @parties.row(number) == Party { ..was, status: :waiting } }
+  }
+
   var party = @party(number)
   is_in_time = party.come_back(now)
   @parties.put(number, party)
