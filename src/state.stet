@@ -21,7 +21,34 @@ pub type State {
 pub State is store.Tables
 
 pub State is saved_state.Stored {
-  fn rules(_before: State, _after: State, edit _tx: saved_state.Tx) {}
+  // This runs after every command, and nothing is saved if a rule is broken.
+  fn rules(before: State, after: State, edit tx: saved_state.Tx) {
+    is_new_day = after.day > before.day
+    now: Moment = tx.now
+
+    stays_at_counter = is_new_day or after.parties.all_changes(before.parties, (_, was, party) => {
+      if was?.counter() is some(from) and party?.counter() is some(to) { from == to } else { true }
+    })
+
+    kept_stays_at_counter =
+      tx.keeps_rule("a party that's at one counter isn't called to another", stays_at_counter)
+    proved require kept_stays_at_counter
+
+    keeps_priority = is_new_day
+      or after.parties.all_changes(before.parties, (_, old_party, new_party) => {
+        (some(was), some(party)) = (old_party, new_party) else return true
+        is_overdue = was.status is :away(_, deadline) and now > deadline
+        party.priority == was.priority or is_overdue
+      })
+
+    kept_keeps_priority =
+      tx.keeps_rule("only a party that's away past its deadline loses its priority", keeps_priority)
+    proved require kept_keeps_priority
+
+    if not tx.skips_proof {
+      proved require if before.is_valid() { after.is_valid() }
+    }
+  }
 }
 
 pub const database = saved_state.Database<State>.new()
@@ -53,6 +80,19 @@ spec fn State.handles(self, id: CounterId, party: Party) -> Bool {
     every need in member.needs { counter.services.has(need) }
   }
 }
+
+// A party that's at a counter has it to itself, and the counter handles all of its needs.
+spec fn State.is_valid(self) -> Bool {
+  every number: Number {
+    if @parties.row(number) is some(party) and party.counter() is some(id) {
+      @handles(id, party) and every other: Number {
+        if other != number and @parties.row(other) is some(rival) { rival.counter() != id }
+      }
+    }
+  }
+}
+
+pub proof fn new_state_is_valid() { claim State {}.is_valid() }
 
 spec fn State.could_call(self, id: CounterId, number: Number) -> Bool {
   @parties.row(number) is some(party) and party.status is :waiting and @handles(id, party)
