@@ -1,11 +1,23 @@
 #!/usr/bin/env python3
-"""Runs the built server on real sockets. The test runner sets PROGRAM and PORT."""
+"""Takes the built server through its fullest day, on real sockets and with a kill in the middle.
+
+The test runner sets PROGRAM and PORT.
+"""
 import os
 import socket
 import subprocess
+import time
 from concurrent.futures import ThreadPoolExecutor
 
 PORT = int(os.environ["PORT"])
+CLERKS = [f"clerk{counter}" for counter in range(1, 100)]
+NUMBERS = list(range(1, 1001))
+ALL_SERVICES = "first+renewal+child+lost+urgent+collection"
+LARGEST_PARTY = " ".join([ALL_SERVICES] * 20)
+LARGEST_PARTY_MINUTES = 20 * 73
+
+# A zone in which it's about noon, so that the day can't end during the test.
+ZONE = f"TEST{time.gmtime().tm_hour - 12}"
 
 
 def token_of(name):
@@ -14,11 +26,12 @@ def token_of(name):
 
 def start_server():
     server = subprocess.Popen(
-        [os.environ["PROGRAM"], "--listen", f"127.0.0.1:{PORT}"],
+        [os.environ["PROGRAM"], "--listen", f"127.0.0.1:{PORT}", "--late-grace", "2h"],
         env={
             **os.environ,
-            "CLERKS": f"ann:{token_of('ann')}",
+            "CLERKS": ",".join(f"{name}:{token_of(name)}" for name in CLERKS),
             "RECEPTION": f"rita:{token_of('rita')}",
+            "TZ": ZONE,
         },
         stdout=subprocess.PIPE,
     )
@@ -36,14 +49,71 @@ class Client:
         self.stream.flush()
         return self.stream.readline().rstrip("\n")
 
+    def listing(self, request):
+        count = int(self.send(request).removeprefix("OK "))
+        return [self.stream.readline().rstrip("\n") for _ in range(count)]
+
+
+def together(work, items):
+    with ThreadPoolExecutor(len(items)) as pool:
+        return [result for results in pool.map(work, items) for result in results]
+
+
+def fill_the_room():
+    def check_in(desk):
+        return [desk.send(f"WALKIN {LARGEST_PARTY}") for _ in range(10)]
+
+    desks = [Client("reception", "rita") for _ in range(100)]
+    assert set(together(check_in, desks)) == {f"OK {number}" for number in NUMBERS}
+    assert desks[0].send("WALKIN lost") == "ERR full"
+
+
+def ask_about_the_last_party():
+    desk = Client("reception", "rita")
+    assert desk.listing("QUEUE") == [f"{n} waiting walk_in {LARGEST_PARTY}" for n in NUMBERS]
+    assert desk.listing("WHY 1000")[0] == "Position 1000 of 1000."
+
+    for counter, name in enumerate(CLERKS, 1):
+        assert Client("clerk", name).send(f"SIGNIN {counter} {ALL_SERVICES}") == "OK free"
+    assert desk.send("WAIT 1000") == f"OK {10 * LARGEST_PARTY_MINUTES}"
+
+
+def serve_everyone():
+    def work(clerk):
+        served = []
+        while (reply := clerk.send("CALL")) != "OK none":
+            number = int(reply.split()[1])
+            assert clerk.send(f"SERVE {number}") == "OK"
+            assert clerk.send(f"DONE {number}") == "OK"
+            served.append(number)
+        return served
+
+    assert sorted(together(work, [Client("clerk", name) for name in CLERKS])) == NUMBERS
+
+
+def check_the_zone_and_the_grace_period():
+    desk = Client("reception", "rita")
+    assert desk.send("APPOINTMENT 09:00 lost") == "OK 1001 late"
+    assert desk.send("APPOINTMENT 11:30 lost") == "OK 1002"
+    assert desk.send("APPOINTMENT 14:00 lost") == "OK 1003"
+    assert desk.listing("QUEUE") == [
+        "1002 waiting due lost",
+        "1001 waiting walk_in lost",
+        "1003 waiting early lost",
+    ]
+
 
 def main():
     server = start_server()
     try:
-        desks = [Client("reception", "rita") for _ in range(100)]
-        with ThreadPoolExecutor(len(desks)) as pool:
-            replies = set(pool.map(lambda desk: desk.send("WALKIN renewal"), desks))
-        assert replies == {f"OK {number}" for number in range(1, 101)}
+        fill_the_room()
+        server.kill()
+        server.wait()
+
+        server = start_server()
+        ask_about_the_last_party()
+        serve_everyone()
+        check_the_zone_and_the_grace_period()
 
         server.terminate()
         assert server.wait(10) == 0
