@@ -1,4 +1,5 @@
 // Handles one connection. A request gets its reply only once what it changed is on disk.
+import cores
 import error
 import net
 import server/listener
@@ -38,6 +39,7 @@ pub fn handle_connection(edit connection: listener.Connection, office: Office, r
         // The client may be speaking another protocol, so its later lines mustn't run as commands.
         Rejection(:unknown) => return connection.send("ERR unknown\n")
         Rejection(reason) => "ERR {reason.name}"
+        listener.EndReason(reason) => fail reason
         error.Error(failure) => {
           Log.line("can't save a change: {failure}")
           return connection.send("ERR down\n")
@@ -57,7 +59,12 @@ fn authenticate(socket: net.Conn, roster: Roster, line: [u8]) -> Staff {
 // A command is one change to the store, which saves nothing if it's rejected.
 fn respond(office: Office, caller: Staff, line: [u8]) -> Text {
   match protocol.parse(line, caller.role) {
-    :query(query) => queries.answer(database.state(), office, query, Clock.now())
+    :query(query) => {
+      // An estimate for a full room can take half a second, and clerks shouldn't wait for it.
+      (saved, now) = (database.state(), Clock.now())
+      cores.compute(() => queries.answer(saved, office, query, now))
+        else fail listener.EndReason.aborted
+    }
     :command(command) => database.change(rules.no_caller(), (state, tx) => {
       commands.run(edit state, office, caller.name, command, tx.now)
     })
