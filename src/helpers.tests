@@ -16,9 +16,21 @@ pub const usual_policy = Policy {
   family_head_start: 10m,
 }
 
+// No two of these are equal, so a test notices if one is used for another.
+pub const uneven_policy = Policy {
+  early_grace: 17m,
+  late_grace: 3m,
+  return_grace: 7m,
+  family_head_start: 41m,
+}
+
 pub const all_services = "first+renewal+child+lost+urgent+collection"
 
-pub data TestOffice { state: State = State.new(), now: Moment = Moment.epoch() + 9h }
+pub data TestOffice {
+  policy: Policy = usual_policy,
+  state: State = State.new(),
+  now: Moment = Moment.epoch() + 9h,
+}
 
 pub fn TestOffice.set_time(edit self, time_of_day: Str) {
   @now = time.date(@now).at(time.TimeOfDay.parse(time_of_day) else panic("not a time"))
@@ -30,7 +42,7 @@ pub fn TestOffice.clerk(edit self, name: Str, line: Str) -> Text { @send(:clerk,
 
 // Handles a request as talk.stet does. A rejected request's draft is discarded.
 fn TestOffice.send(edit self, role: Role, name: Str, line: Str) -> Text {
-  office = Office { policy: usual_policy, time_zone: zone.Zone.new_utc() }
+  office = Office { policy: @policy, time_zone: zone.Zone.new_utc() }
   var draft = copy @state
   reply = {
     match protocol.parse(line, role) {

@@ -34,6 +34,10 @@ pub fn Policy.return_deadline(self, priority: Priority, now: Moment) -> Moment {
   // Being called early never costs a party an appointment that it could still have arrived for.
   claim if priority is :appointment(time) { result >= time + @late_grace }
 
+  // It's no later than those two need.
+  claim result == now + @return_grace
+    or (priority is :appointment(time) and result == time + @late_grace)
+
   match priority {
     :appointment(time) => max(now + @return_grace, time + @late_grace)
     :walk_in(_, _) => now + @return_grace

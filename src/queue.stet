@@ -36,8 +36,35 @@ fn rank(entry: Entry, policy: Policy, now: Moment) -> (Int, Moment, Number) {
   (Int(band(party, policy, now)), queue_time(party, policy), number)
 }
 
+// The order that README.md gives, for claims. It uses none of the functions above, so that a slip
+// in one of those isn't repeated here.
+pub spec fn goes_before(first: Entry, second: Entry, policy: Policy, now: Moment) -> Bool {
+  ((number, party), (other_number, other)) = (first, second)
+  wins_tie = number < other_number
+  match (party.priority, other.priority) {
+    (:appointment(time), :appointment(other_time)) =>
+      time < other_time or (time == other_time and wins_tie)
+    (:appointment(time), :walk_in(_, _)) => time <= now + policy.early_grace
+    (:walk_in(_, _), :appointment(other_time)) => other_time > now + policy.early_grace
+    (:walk_in(_, since), :walk_in(_, other_since)) => {
+      from = counts_from(party, since, policy)
+      other_from = counts_from(other, other_since, policy)
+      from < other_from or (from == other_from and wins_tie)
+    }
+  }
+}
+
+spec fn counts_from(party: Party, since: Moment, policy: Policy) -> Moment {
+  if party.members.size >= 2 { since - policy.family_head_start } else { since }
+}
+
 // Returns the waiting parties, from first to last.
 pub fn in_order(entries: [Entry], policy: Policy, now: Moment) -> List<Entry> {
+  claim is_permutation(result, entries.filter(((_, party)) => party.status is :waiting))
+  claim every later in 0..result.size {
+    every earlier in 0..later { not goes_before(result[later], result[earlier], policy, now) }
+  }
+
   entries
     .filter(((_, party)) => party.status is :waiting)
     .sorted_by(entry => rank(entry, policy, now))
@@ -45,6 +72,19 @@ pub fn in_order(entries: [Entry], policy: Policy, now: Moment) -> List<Entry> {
 
 // Returns the first waiting party that this counter can serve.
 pub fn next_for(counter: Counter, entries: [Entry], policy: Policy, now: Moment) -> Entry? {
+  claim (result is none) == every (_, party) in entries {
+    not (party.status is :waiting and counter.can_serve(party.members))
+  }
+
+  claim if result is some(chosen) {
+    entries.has(chosen) and every (number, party) in entries {
+      if party.status is :waiting and counter.can_serve(party.members) {
+        not goes_before((number, party), chosen, policy, now)
+      }
+    }
+  }
+
+  // Whatever the order is, it mustn't let anyone pass a due appointment.
   claim if result is some((_, chosen)) {
     every (_, other) in entries {
       if other.status is :waiting

@@ -1,4 +1,4 @@
-import ./helpers { TestOffice }
+import ./helpers { TestOffice, uneven_policy }
 
 test "due appointments go first, then walk-ins, then early arrivals" {
   var office = TestOffice {}
@@ -55,4 +55,39 @@ test "appointments for the same time go in order of arrival" {
   var office = TestOffice {}
   office.check_in([("09:00", "APPOINTMENT 10:00 lost"), ("10:00", "APPOINTMENT 10:00 lost")])
   expect office.calling_order() == [1, 2]
+}
+
+test "with other periods, a family passes just the walk-ins that came within its head start" {
+  var office = TestOffice { policy: uneven_policy }
+  office.check_in([
+    ("09:00", "WALKIN lost"),
+    ("09:00:00.001", "WALKIN lost"),
+    ("09:41", "WALKIN lost child"),
+  ])
+  expect office.calling_order() == [1, 3, 2]
+}
+
+test "with other periods, an appointment counts from its early grace to its late grace" {
+  var office = TestOffice { policy: uneven_policy }
+  office.check_in([("09:00", "APPOINTMENT 10:00 lost"), ("09:01", "WALKIN lost")])
+  office.set_time("09:42:59.999")
+  expect office.calling_order() == [2, 1]
+  office.set_time("09:43")
+  expect office.calling_order() == [1, 2]
+
+  office.check_in([("10:03", "APPOINTMENT 10:00 lost"), ("10:03:00.001", "APPOINTMENT 10:00 lost")])
+  expect office.calling_order() == [1, 3, 2, 4]
+}
+
+test "however long the periods are, nobody passes a due appointment" {
+  var office = TestOffice {
+    policy: Policy { ..uneven_policy, early_grace: 12h, family_head_start: 12h },
+  }
+
+  office.check_in([
+    ("00:00", "WALKIN lost child"),
+    ("00:00", "APPOINTMENT 10:01 lost child"),
+    ("10:00", "APPOINTMENT 10:00 lost"),
+  ])
+  expect office.calling_order() == [3, 2, 1]
 }
