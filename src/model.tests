@@ -1,126 +1,165 @@
 // Compares the commands with a plain model of README.md, which shares no code with them. The model
-// counts in minutes since midnight, and uses the default grace periods.
+// counts in minutes since midnight.
 import sim
 import ./helpers { TestOffice }
+import ./policy { Period, Policy }
 
-type Place = waiting | called(clerk: Int, calls: Int) | serving(clerk: Int) | away(deadline: Int)
+type Place =
+  | waiting
+  | called(counter: Int, calls: Int)
+  | serving(counter: Int)
+  | away(deadline: Int)
+
+type Person = List<Text>  // The services that they need.
 
 // `minute` is the appointment's, or else when the party began to queue as a walk-in.
 data Ticket {
   number: Int,
-  needs: List<Text>,
+  people: List<Person>,
   is_booked: Bool,
   minute: Int,
   place: Place = :waiting,
 }
 
-// Each clerk has a number, and always signs in to the counter with that number.
+data Desk { counter: Int, clerk: Text, offer: List<Text> }
+
+data Periods { early: Int, late: Int, away: Int, family: Int }
+
 data Model {
+  periods: Periods,
   minute: Int = 9 * 60,
   issued: Int = 0,
   tickets: List<Ticket> = [],
-  offers: Map<Int, List<Text>> = Map(),
+  desks: List<Desk> = [],
 }
 
 fn clock(minute: Int) -> Text { "{(minute / 60).zero_pad(2)}:{(minute % 60).zero_pad(2)}" }
 
-fn Ticket.is_with(self, clerk: Int) -> Bool {
+fn words(people: [Person]) -> Text { people.map(person => person.join("+")).join(" ") }
+
+fn Desk.suits(self, ticket: Ticket) -> Bool {
+  ticket.people.flat_map(person => person).all(need => @offer.has(need))
+}
+
+fn Ticket.is_at(self, counter: Int) -> Bool {
   match @place {
-    :called(owner, _) | :serving(owner) => owner == clerk
+    :called(own, _) | :serving(own) => own == counter
     :waiting | :away(_) => false
   }
 }
 
-fn Model.held_by(self, clerk: Int) -> Int? { @tickets.find_where(ticket => ticket.is_with(clerk)) }
+fn Model.desk_of(self, clerk: Str) -> Desk? { @desks.first_where(desk => desk.clerk == clerk) }
+
+fn Model.held_at(self, counter: Int) -> Int? {
+  @tickets.find_where(ticket => ticket.is_at(counter))
+}
+
+fn Model.index_of(self, number: Int) -> Int? {
+  @tickets.find_where(ticket => ticket.number == number)
+}
 
 fn Model.waiting_in_order(self) -> List<Ticket> {
   waiting = @tickets.filter(ticket => ticket.place is :waiting)
   booked = waiting.filter(ticket => ticket.is_booked).sorted_by(ticket => ticket.minute)
   walk_ins = waiting
     .filter(ticket => not ticket.is_booked)
-    .sorted_by(ticket => if ticket.needs.size > 1 { ticket.minute - 10 } else { ticket.minute })
-  booked.filter(ticket => ticket.minute - @minute <= 5)
+    .sorted_by(ticket => ticket.minute - if ticket.people.size > 1 { @periods.family } else { 0 })
+  booked.filter(ticket => ticket.minute - @minute <= @periods.early)
     + walk_ins
-    + booked.filter(ticket => ticket.minute - @minute > 5)
+    + booked.filter(ticket => ticket.minute - @minute > @periods.early)
 }
 
-// Each of these returns the reply, or none for a rejection.
+// ## The commands, which each return the whole reply
 
-fn Model.check_in(edit self, booked: Int?, needs: List<Text>) -> Text? {
+fn Model.check_in(edit self, booked: Int?, people: List<Person>) -> Text {
   @issued += 1
-  is_booked = booked is some(minute) and @minute - minute <= 10
+  is_booked = booked is some(minute) and @minute - minute <= @periods.late
   minute = if is_booked { booked else panic("it's booked") } else { @minute }
-  @tickets.push(Ticket { number: @issued, needs, is_booked, minute })
+  @tickets.push(Ticket { number: @issued, people, is_booked, minute })
   if booked is not none and not is_booked { "OK {@issued} late" } else { "OK {@issued}" }
 }
 
-fn Model.sign_in(edit self, clerk: Int, offer: List<Text>) -> Text? {
-  var reply: Text = "OK free"
-  if @held_by(clerk) is some(index) {
-    ticket = @tickets[index]
-    if ticket.needs.any(need => not offer.has(need)) { return none }
-    stage = if ticket.place is :serving(_) { "serving" } else { "called" }
-    reply = "OK {stage} {ticket.number} {ticket.needs.join(" ")}"
+fn Model.sign_in(edit self, desk: Desk) -> Text {
+  if @desks.any(other => other.counter == desk.counter and other.clerk != desk.clerk) {
+    return "ERR taken"
   }
 
-  @offers[clerk] = offer
+  if @desks.any(other => other.counter != desk.counter and other.clerk == desk.clerk) {
+    return "ERR signed_in"
+  }
+
+  var reply: Text = "OK free"
+  if @held_at(desk.counter) is some(index) {
+    ticket = @tickets[index]
+    if not desk.suits(ticket) { return "ERR busy" }
+    stage = if ticket.place is :serving(_) { "serving" } else { "called" }
+    reply = "OK {stage} {ticket.number} {words(ticket.people)}"
+  }
+
+  @desks.retain(other => other.counter != desk.counter)
+  @desks.push(desk)
   reply
 }
 
-fn Model.close(edit self, clerk: Int) -> Text? {
-  _ = try @offers.swap_remove(clerk)
-  if @held_by(clerk) is some(index) { @tickets[index].place = :waiting }
+fn Model.sign_out(edit self, clerk: Str) -> Text {
+  desk = @desk_of(clerk) else return "ERR closed"
+  if @held_at(desk.counter) is not none { return "ERR busy" }
+  @desks.retain(other => other.clerk != clerk)
   "OK"
 }
 
-fn Model.call(edit self, clerk: Int) -> Text? {
-  offer = try @offers.get(clerk)
-  if @held_by(clerk) is not none { return none }
-  for next in @waiting_in_order() {
-    if next.needs.any(need => not offer.has(need)) { continue }
-    for edit ticket in @tickets {
-      if ticket.number == next.number { ticket.place = :called(clerk, 1) }
-    }
-
-    return "OK {next.number} {next.needs.join(" ")}"
-  }
-
-  "OK none"
+fn Model.close(edit self, counter: Int) -> Text {
+  if not @desks.any(desk => desk.counter == counter) { return "ERR closed" }
+  @desks.retain(desk => desk.counter != counter)
+  if @held_at(counter) is some(index) { @tickets[index].place = :waiting }
+  "OK"
 }
 
-fn Model.act(edit self, clerk: Int, verb: Str, number: Int) -> Text? {
-  index = try @held_by(clerk)
+fn Model.call(edit self, clerk: Str) -> Text {
+  desk = @desk_of(clerk) else return "ERR closed"
+  if @held_at(desk.counter) is not none { return "ERR busy" }
+  next = @waiting_in_order().first_where(ticket => desk.suits(ticket)) else return "OK none"
+  for edit ticket in @tickets {
+    if ticket.number == next.number { ticket.place = :called(desk.counter, 1) }
+  }
+
+  "OK {next.number} {words(next.people)}"
+}
+
+// `action` is RECALL, SERVE, DONE, or the reason for a DEFER.
+fn Model.act(edit self, clerk: Str, action: Str, number: Int) -> Text {
+  desk = @desk_of(clerk) else return "ERR closed"
+  index = @index_of(number) else return "ERR missing"
   ticket = @tickets[index]
-  if ticket.number != number { return none }
-  match (verb, ticket.place) {
+  if not ticket.is_at(desk.counter) { return "ERR not_yours" }
+  match (action, ticket.place) {
+    ("RECALL" | "SERVE" | "absent", :serving(_)) => "ERR serving"
+    ("DONE", :called(_, _)) => "ERR not_serving"
+    ("absent", :called(_, 1)) => "ERR recall_first"
     ("RECALL", :called(_, calls)) => {
-      @tickets[index].place = :called(clerk, calls + 1)
+      @tickets[index].place = :called(desk.counter, calls + 1)
       "OK {calls + 1}"
     }
-    ("SERVE", :called(_, _)) => {
-      @tickets[index].place = :serving(clerk)
+    ("SERVE", _) => {
+      @tickets[index].place = :serving(desk.counter)
       "OK"
     }
-    ("DONE", :serving(_)) => {
+    ("DONE", _) => {
       _ = @tickets.remove(index)
       "OK"
     }
-    else => none
+    else => {
+      appointment_ends = if ticket.is_booked { ticket.minute + @periods.late } else { 0 }
+      deadline = max(@minute + @periods.away, appointment_ends)
+      @tickets[index].place = :away(deadline)
+      "OK {clock(deadline)}"
+    }
   }
 }
 
-fn Model.defer(edit self, clerk: Int, number: Int, reason: Str) -> Text? {
-  edit ticket = @tickets[try @held_by(clerk)]
-  was_recalled = ticket.place is :called(_, calls) and calls > 1
-  if ticket.number != number or (reason == "absent" and not was_recalled) { return none }
-  deadline = max(@minute + 30, if ticket.is_booked { ticket.minute + 10 } else { 0 })
-  ticket.place = :away(deadline)
-  "OK {clock(deadline)}"
-}
-
-fn Model.come_back(edit self, number: Int) -> Text? {
-  edit ticket = @tickets[try @tickets.find_where(other => other.number == number)]
-  :away(deadline) = ticket.place else return none
+fn Model.come_back(edit self, number: Int) -> Text {
+  edit ticket = @tickets[@index_of(number) else return "ERR missing"]
+  :away(deadline) = ticket.place else return "ERR not_away"
   ticket.place = :waiting
   if @minute <= deadline { return "OK kept" }
   ticket.is_booked = false
@@ -128,72 +167,104 @@ fn Model.come_back(edit self, number: Int) -> Text? {
   "OK late"
 }
 
-fn Model.leave(edit self, number: Int) -> Text? {
-  index = try @tickets.find_where(ticket => ticket.number == number)
-  if @tickets[index].place is not :waiting | :away(_) { return none }
+fn Model.leave(edit self, number: Int) -> Text {
+  index = @index_of(number) else return "ERR missing"
+  if @tickets[index].place is not :waiting | :away(_) { return "ERR at_counter" }
   _ = @tickets.remove(index)
   "OK"
 }
 
-fn some_services(most: Int) -> List<Text> {
-  List.filled_by(1 + Sim.below(most), _ => sim.one_of(["lost", "child", "first"]))
-}
+// ## Random days
 
-// Takes one random step in both, and returns the office's reply and the model's.
-fn step(edit office: TestOffice, edit model: Model) -> (Text, Text?) {
-  clerk = 1 + Sim.below(3)
-  name = "clerk-{clerk}"
-
-  // This is usually the clerk's own party, or few commands would succeed.
-  any_number = 1 + Sim.below(model.issued + 1)
-  number = if model.held_by(clerk) is some(index) and Sim.below(5) > 0 {
-    model.tickets[index].number
-  } else {
-    any_number
+fn some_services(draws: Int) -> List<Text> {
+  var services = List<Text>()
+  for _ in 0..=Sim.below(draws) {
+    services.push_unique(sim.one_of(["lost", "child", "collection"]))
   }
 
-  match Sim.below(20) {
+  services
+}
+
+fn some_people() -> List<Person> {
+  List.filled_by(sim.one_of([1, 1, 2, 3]), _ => some_services(3))
+}
+
+// Steps and appointments are mostly 5 minutes apart, so these often end exactly at one.
+fn some_period() -> Int { sim.one_of([0, 1, 5, 10, 15, 30, 45]) }
+
+// Takes one random step in both, and returns the office's reply and the model's.
+fn step(edit office: TestOffice, edit model: Model) -> (Text, Text) {
+  clerk = sim.one_of(["ann", "bob", "cy"])
+
+  // These are usually the clerk's own counter and party, or few commands would succeed.
+  var counter = 1 + Sim.below(4), number = 1 + Sim.below(model.issued + 1)
+  if model.desk_of(clerk) is some(desk) and Sim.below(5) > 0 {
+    counter = desk.counter
+    if model.held_at(counter) is some(index) { number = model.tickets[index].number }
+  }
+
+  match Sim.below(28) {
     0..=1 => {
-      needs = some_services(2)
-      (office.reception("WALKIN {needs.join(" ")}"), model.check_in(none, needs))
+      people = some_people()
+      (office.reception("WALKIN {words(people)}"), model.check_in(none, people))
     }
     2..=3 => {
-      (booked, needs) = (model.minute - 20 + 5 * Sim.below(12), some_services(2))
+      (booked, people) = (model.minute - 20 + 5 * Sim.below(12), some_people())
       (
-        office.reception("APPOINTMENT {clock(booked)} {needs.join(" ")}"),
-        model.check_in(booked, needs),
+        office.reception("APPOINTMENT {clock(booked)} {words(people)}"),
+        model.check_in(booked, people),
       )
     }
-    4..=5 => {
-      offer = some_services(5)
-      (office.clerk(name, "SIGNIN {clerk} {offer.join("+")}"), model.sign_in(clerk, offer))
+    4..=7 => {
+      offer = some_services(12)
+      (
+        office.clerk(clerk, "SIGNIN {counter} {offer.join("+")}"),
+        model.sign_in(Desk { counter, clerk, offer }),
+      )
     }
-    6..=9 => (office.clerk(name, "CALL"), model.call(clerk))
-    10..=13 => {
+    8..=13 => (office.clerk(clerk, "CALL"), model.call(clerk))
+    14..=19 => {
       verb = sim.one_of(["RECALL", "SERVE", "DONE"])
-      (office.clerk(name, "{verb} {number}"), model.act(clerk, verb, number))
+      (office.clerk(clerk, "{verb} {number}"), model.act(clerk, verb, number))
     }
-    14..=15 => {
+    20..=22 => {
       reason = sim.one_of(["photo", "papers", "absent"])
-      (office.clerk(name, "DEFER {number} {reason}"), model.defer(clerk, number, reason))
+      (office.clerk(clerk, "DEFER {number} {reason}"), model.act(clerk, reason, number))
     }
-    16..=17 => {
+    23..=24 => {
       away = model.tickets.first_where(ticket => ticket.place is :away(_))?.number else number
       (office.reception("RETURN {away}"), model.come_back(away))
     }
-    18 => (office.reception("LEAVE {number}"), model.leave(number))
-    else => (office.reception("CLOSE {clerk}"), model.close(clerk))
+    25 => (office.reception("LEAVE {number}"), model.leave(number))
+    26 => (office.clerk(clerk, "SIGNOUT"), model.sign_out(clerk))
+    else => (office.reception("CLOSE {counter}"), model.close(counter))
   }
 }
 
+fn as_period(minutes: Int) -> Period { 1m * minutes }
+
 test "the office agrees with the model, in its replies and in the order of its queue" {
   simulate(() => {
-    var office = TestOffice {}, model = Model {}
-    for _ in 0..120 {
+    periods = Periods {
+      early: some_period(),
+      late: some_period(),
+      away: some_period(),
+      family: some_period(),
+    }
+
+    policy = Policy {
+      early_grace: as_period(periods.early),
+      late_grace: as_period(periods.late),
+      return_grace: as_period(periods.away),
+      family_head_start: as_period(periods.family),
+    }
+
+    var office = TestOffice { policy }, model = Model { periods }
+    for _ in 0..150 {
       model.minute += sim.one_of([0, 0, 1, 5, 5])
       office.set_time(clock(model.minute))
       (reply, expected) = step(edit office, edit model)
-      expect (if reply.starts_with("ERR") { none } else { some(reply) }) == expected
+      expect reply == expected
 
       listing = office.reception("QUEUE").lines().map(line => copy line)
       expect listing[0] == "OK {model.tickets.size}"
