@@ -1,4 +1,4 @@
-// Compares the commands with a plain model of README.md, which shares no code with them. The model
+// Compares the requests with a plain model of README.md, which shares no code with them. The model
 // counts in minutes since midnight.
 import sim
 import ./helpers { TestOffice }
@@ -7,16 +7,18 @@ import ./policy { Period, Policy }
 type Place =
   | waiting
   | called(counter: Int, calls: Int)
-  | serving(counter: Int)
-  | away(deadline: Int)
+  | serving(counter: Int, since: Int)
+  | away(reason: Text, deadline: Int)
 
 type Person = List<Text>  // The services that they need.
+
+type Arrival = booked | walked_in | came_late | returned_late
 
 // `minute` is the appointment's, or else when the party began to queue as a walk-in.
 data Ticket {
   number: Int,
   people: List<Person>,
-  is_booked: Bool,
+  arrival: Arrival,
   minute: Int,
   place: Place = :waiting,
 }
@@ -43,8 +45,8 @@ fn Desk.suits(self, ticket: Ticket) -> Bool {
 
 fn Ticket.is_at(self, counter: Int) -> Bool {
   match @place {
-    :called(own, _) | :serving(own) => own == counter
-    :waiting | :away(_) => false
+    :called(own, _) | :serving(own, _) => own == counter
+    :waiting | :away(_, _) => false
   }
 }
 
@@ -60,9 +62,9 @@ fn Model.index_of(self, number: Int) -> Int? {
 
 fn Model.waiting_in_order(self) -> List<Ticket> {
   waiting = @tickets.filter(ticket => ticket.place is :waiting)
-  booked = waiting.filter(ticket => ticket.is_booked).sorted_by(ticket => ticket.minute)
+  booked = waiting.filter(ticket => ticket.arrival is :booked).sorted_by(ticket => ticket.minute)
   walk_ins = waiting
-    .filter(ticket => not ticket.is_booked)
+    .filter(ticket => ticket.arrival is not :booked)
     .sorted_by(ticket => ticket.minute - if ticket.people.size > 1 { @periods.family } else { 0 })
   booked.filter(ticket => ticket.minute - @minute <= @periods.early)
     + walk_ins
@@ -73,10 +75,14 @@ fn Model.waiting_in_order(self) -> List<Ticket> {
 
 fn Model.check_in(edit self, booked: Int?, people: List<Person>) -> Text {
   @issued += 1
-  is_booked = booked is some(minute) and @minute - minute <= @periods.late
-  minute = if is_booked { booked else panic("it's booked") } else { @minute }
-  @tickets.push(Ticket { number: @issued, people, is_booked, minute })
-  if booked is not none and not is_booked { "OK {@issued} late" } else { "OK {@issued}" }
+  (arrival, minute) = match booked {
+    some(time) if @minute - time <= @periods.late => (Arrival.booked, time)
+    some(_) => (Arrival.came_late, @minute)
+    none => (Arrival.walked_in, @minute)
+  }
+
+  @tickets.push(Ticket { number: @issued, people, arrival, minute })
+  if arrival is :came_late { "OK {@issued} late" } else { "OK {@issued}" }
 }
 
 fn Model.sign_in(edit self, desk: Desk) -> Text {
@@ -92,7 +98,7 @@ fn Model.sign_in(edit self, desk: Desk) -> Text {
   if @held_at(desk.counter) is some(index) {
     ticket = @tickets[index]
     if not desk.suits(ticket) { return "ERR busy" }
-    stage = if ticket.place is :serving(_) { "serving" } else { "called" }
+    stage = if ticket.place is :serving(_, _) { "serving" } else { "called" }
     reply = "OK {stage} {ticket.number} {words(ticket.people)}"
   }
 
@@ -133,7 +139,7 @@ fn Model.act(edit self, clerk: Str, action: Str, number: Int) -> Text {
   ticket = @tickets[index]
   if not ticket.is_at(desk.counter) { return "ERR not_yours" }
   match (action, ticket.place) {
-    ("RECALL" | "SERVE" | "absent", :serving(_)) => "ERR serving"
+    ("RECALL" | "SERVE" | "absent", :serving(_, _)) => "ERR serving"
     ("DONE", :called(_, _)) => "ERR not_serving"
     ("absent", :called(_, 1)) => "ERR recall_first"
     ("RECALL", :called(_, calls)) => {
@@ -141,7 +147,7 @@ fn Model.act(edit self, clerk: Str, action: Str, number: Int) -> Text {
       "OK {calls + 1}"
     }
     ("SERVE", _) => {
-      @tickets[index].place = :serving(desk.counter)
+      @tickets[index].place = :serving(desk.counter, @minute)
       "OK"
     }
     ("DONE", _) => {
@@ -149,9 +155,9 @@ fn Model.act(edit self, clerk: Str, action: Str, number: Int) -> Text {
       "OK"
     }
     else => {
-      appointment_ends = if ticket.is_booked { ticket.minute + @periods.late } else { 0 }
+      appointment_ends = if ticket.arrival is :booked { ticket.minute + @periods.late } else { 0 }
       deadline = max(@minute + @periods.away, appointment_ends)
-      @tickets[index].place = :away(deadline)
+      @tickets[index].place = :away(action, deadline)
       "OK {clock(deadline)}"
     }
   }
@@ -159,41 +165,180 @@ fn Model.act(edit self, clerk: Str, action: Str, number: Int) -> Text {
 
 fn Model.come_back(edit self, number: Int) -> Text {
   edit ticket = @tickets[@index_of(number) else return "ERR missing"]
-  :away(deadline) = ticket.place else return "ERR not_away"
+  :away(_, deadline) = ticket.place else return "ERR not_away"
   ticket.place = :waiting
   if @minute <= deadline { return "OK kept" }
-  ticket.is_booked = false
+  ticket.arrival = :returned_late
   ticket.minute = @minute
   "OK late"
 }
 
 fn Model.leave(edit self, number: Int) -> Text {
   index = @index_of(number) else return "ERR missing"
-  if @tickets[index].place is not :waiting | :away(_) { return "ERR at_counter" }
+  if @tickets[index].place is not :waiting | :away(_, _) { return "ERR at_counter" }
   _ = @tickets.remove(index)
   "OK"
 }
 
-// ## Random days
+// ## The queries
 
-fn some_services(draws: Int) -> List<Text> {
-  var services = List<Text>()
-  for _ in 0..=Sim.below(draws) {
-    services.push_unique(sim.one_of(["lost", "child", "collection"]))
+fn listing(lines: List<Text>) -> Text { (["OK {lines.size}"] + lines).join("\n") }
+
+fn Model.band(self, ticket: Ticket) -> Str {
+  if ticket.arrival is not :booked { return "walk_in" }
+  if ticket.minute <= @minute { return "due" }
+  if ticket.minute - @minute <= @periods.early { "nearly_due" } else { "early" }
+}
+
+fn Ticket.line(self, status: Str) -> Text { "{@number} {status} {words(@people)}" }
+
+fn Model.queue(self) -> Text {
+  var at_counters = List<Text>(), away = List<Text>()
+  for ticket in @tickets {
+    match ticket.place {
+      :called(counter, _) => at_counters.push(ticket.line("called {counter}"))
+      :serving(counter, _) => at_counters.push(ticket.line("serving {counter}"))
+      :away(_, deadline) => away.push(ticket.line("away {clock(deadline)}"))
+      :waiting => {}
+    }
   }
 
+  waiting = @waiting_in_order().map(ticket => ticket.line("waiting {@band(ticket)}"))
+  listing(at_counters + waiting + away)
+}
+
+// Each service's minutes, from README.md.
+const service_minutes = [
+  ("first", 15),
+  ("renewal", 8),
+  ("child", 12),
+  ("lost", 15),
+  ("urgent", 20),
+  ("collection", 3),
+]
+
+fn Ticket.visit_minutes(self) -> Int {
+  service_minutes.sum(((name, minutes)) => minutes * @people.count(person => person.has(name)))
+}
+
+// Runs the office a minute at a time, until the party is called.
+fn Model.wait(self, number: Int) -> Text {
+  asked = @tickets[@index_of(number) else return "ERR missing"]
+  if asked.place is not :waiting { return "ERR not_waiting" }
+  if not @desks.any(desk => desk.suits(asked)) { return "ERR no_counter" }
+
+  desks = @desks.sorted_by(desk => desk.counter)
+  var busy_until = desks.map(desk => {
+    ticket = @tickets[@held_at(desk.counter) else return @minute]
+    began = if ticket.place is :serving(_, since) { since } else { @minute }
+    max(began + ticket.visit_minutes(), @minute + 1)
+  })
+
+  var future = copy self
+  loop {
+    for i, desk in desks {
+      if future.minute < busy_until[i] { continue }
+      order = future.waiting_in_order()
+      next = order.first_where(ticket => desk.suits(ticket)) else continue
+      if next.number == number { return "OK {future.minute - @minute}" }
+      busy_until[i] = future.minute + next.visit_minutes()
+      future.tickets.retain(ticket => ticket.number != next.number)
+    }
+
+    future.minute += 1
+  }
+}
+
+fn Model.why(self, number: Int) -> Text {
+  ticket = @tickets[@index_of(number) else return "ERR missing"]
+  listing(match ticket.place {
+    :waiting => {
+      order = @waiting_in_order()
+      place = order.find(ticket) else panic("it's waiting")
+      [
+        "Position {place + 1} of {order.size}.",
+        @why_priority(ticket),
+        @why_ahead(order[..place]),
+        @why_counters(ticket),
+      ]
+    }
+    :called(counter, 1) => ["Called to counter {counter}, 1 time."]
+    :called(counter, calls) => ["Called to counter {counter}, {calls} times."]
+    :serving(counter, since) => ["Being served at counter {counter} since {clock(since)}."]
+    :away(reason, deadline) => [
+      match reason {
+        "photo" => "Sent away for a photograph."
+        "papers" => "Sent away to fix their papers."
+        else => "Didn't answer their call."
+      },
+      if @minute > deadline {
+        "Wasn't back by {clock(deadline)}, so will queue as a new walk-in."
+      } else {
+        "Keeps their priority if back by {clock(deadline)}."
+      },
+    ]
+  })
+}
+
+fn Model.why_priority(self, ticket: Ticket) -> Text {
+  time = clock(ticket.minute)
+  family: Text = if ticket.people.size == 1 {
+    ""
+  } else {
+    " As a family, counts from {clock(ticket.minute - @periods.family)}."
+  }
+
+  match (ticket.arrival, @band(ticket)) {
+    (:booked, "due") => "Their {time} appointment is due, so goes before walk-ins."
+    (:booked, "nearly_due") => "Their {time} appointment is nearly due, so goes before walk-ins."
+    (:booked, _) => "Early for their {time} appointment, so walk-ins go first for now."
+    (:walked_in, _) => "Walked in at {time}.{family}"
+    (:came_late, _) =>
+      "Came too late for their appointment, so queues as a walk-in from {time}.{family}"
+    (:returned_late, _) => "Returned too late, so queues as a walk-in from {time}.{family}"
+  }
+}
+
+fn Model.why_ahead(self, ahead: [Ticket]) -> Text {
+  groups = [
+    ("due", "appointment that's due", "appointments that are due"),
+    ("nearly_due", "appointment that's nearly due", "appointments that are nearly due"),
+    ("walk_in", "walk-in", "walk-ins"),
+    ("early", "early arrival", "early arrivals"),
+  ].filter_map(((band, one, many)) => {
+    count = ahead.count(ticket => @band(ticket) == band)
+    if count == 0 { none } else { some(count.with_noun(one, many)) }
+  })
+
+  if groups.is_empty() { "Nobody is ahead." } else { "Ahead: {groups.join(", ")}." }
+}
+
+fn Model.why_counters(self, ticket: Ticket) -> Text {
+  able = @desks.filter(desk => desk.suits(ticket)).map(desk => desk.counter).sorted()
+  if able.is_empty() {
+    return "No open counter handles all of {words(ticket.people)}."
+  }
+
+  "Can be served at counter {able.map(counter => "{counter}").join(" or ")}."
+}
+
+// ## Random days
+
+fn some_services(on_offer: [Text], most_draws: Int) -> List<Text> {
+  var services = List<Text>()
+  for _ in 0..=Sim.below(most_draws) { services.push_unique(sim.one_of(on_offer)) }
   services
 }
 
-fn some_people() -> List<Person> {
-  List.filled_by(sim.one_of([1, 1, 2, 3]), _ => some_services(3))
+fn some_people(on_offer: [Text]) -> List<Person> {
+  List.filled_by(sim.one_of([1, 1, 2, 3]), _ => some_services(on_offer, 3))
 }
 
 // Steps and appointments are mostly 5 minutes apart, so these often end exactly at one.
 fn some_period() -> Int { sim.one_of([0, 1, 5, 10, 15, 30, 45]) }
 
 // Takes one random step in both, and returns the office's reply and the model's.
-fn step(edit office: TestOffice, edit model: Model) -> (Text, Text) {
+fn step(edit office: TestOffice, edit model: Model, on_offer: [Text]) -> (Text, Text) {
   clerk = sim.one_of(["ann", "bob", "cy"])
 
   // These are usually the clerk's own counter and party, or few commands would succeed.
@@ -203,47 +348,49 @@ fn step(edit office: TestOffice, edit model: Model) -> (Text, Text) {
     if model.held_at(counter) is some(index) { number = model.tickets[index].number }
   }
 
-  match Sim.below(28) {
+  // A clerk who has no counter soon signs in.
+  kind = if model.desk_of(clerk) is none and Sim.below(2) == 0 { 4 } else { Sim.below(26) }
+  match kind {
     0..=1 => {
-      people = some_people()
+      people = some_people(on_offer)
       (office.reception("WALKIN {words(people)}"), model.check_in(none, people))
     }
     2..=3 => {
-      (booked, people) = (model.minute - 20 + 5 * Sim.below(12), some_people())
+      (booked, people) = (model.minute - 20 + 5 * Sim.below(12), some_people(on_offer))
       (
         office.reception("APPOINTMENT {clock(booked)} {words(people)}"),
         model.check_in(booked, people),
       )
     }
-    4..=7 => {
-      offer = some_services(12)
+    4..=5 => {
+      offer = some_services(on_offer, 12)
       (
         office.clerk(clerk, "SIGNIN {counter} {offer.join("+")}"),
         model.sign_in(Desk { counter, clerk, offer }),
       )
     }
-    8..=13 => (office.clerk(clerk, "CALL"), model.call(clerk))
-    14..=19 => {
+    6..=11 => (office.clerk(clerk, "CALL"), model.call(clerk))
+    12..=17 => {
       verb = sim.one_of(["RECALL", "SERVE", "DONE"])
       (office.clerk(clerk, "{verb} {number}"), model.act(clerk, verb, number))
     }
-    20..=22 => {
+    18..=20 => {
       reason = sim.one_of(["photo", "papers", "absent"])
       (office.clerk(clerk, "DEFER {number} {reason}"), model.act(clerk, reason, number))
     }
-    23..=24 => {
-      away = model.tickets.first_where(ticket => ticket.place is :away(_))?.number else number
+    21..=22 => {
+      away = model.tickets.first_where(ticket => ticket.place is :away(_, _))?.number else number
       (office.reception("RETURN {away}"), model.come_back(away))
     }
-    25 => (office.reception("LEAVE {number}"), model.leave(number))
-    26 => (office.clerk(clerk, "SIGNOUT"), model.sign_out(clerk))
+    23 => (office.reception("LEAVE {number}"), model.leave(number))
+    24 => (office.clerk(clerk, "SIGNOUT"), model.sign_out(clerk))
     else => (office.reception("CLOSE {counter}"), model.close(counter))
   }
 }
 
 fn as_period(minutes: Int) -> Period { 1m * minutes }
 
-test "the office agrees with the model, in its replies and in the order of its queue" {
+test "the office agrees with the model, in every reply" {
   simulate(() => {
     periods = Periods {
       early: some_period(),
@@ -259,19 +406,22 @@ test "the office agrees with the model, in its replies and in the order of its q
       family_head_start: as_period(periods.family),
     }
 
+    // A day has just three of the services, or few counters would suit anyone.
+    first = Sim.below(6)
+    on_offer: List<Text> = List.filled_by(3, i => copy service_minutes[(first + i) % 6].0)
+
     var office = TestOffice { policy }, model = Model { periods }
-    for _ in 0..150 {
+    for _ in 0..120 {
       model.minute += sim.one_of([0, 0, 1, 5, 5])
       office.set_time(clock(model.minute))
-      (reply, expected) = step(edit office, edit model)
+      (reply, expected) = step(edit office, edit model, on_offer)
       expect reply == expected
+      expect office.reception("QUEUE") == model.queue()
 
-      listing = office.reception("QUEUE").lines().map(line => copy line)
-      expect listing[0] == "OK {model.tickets.size}"
-      expect listing
-          .filter(line => line.contains(" waiting "))
-          .map(line => line.cut(' ').0.to_int())
-        == model.waiting_in_order().map(ticket => some(ticket.number))
+      // This is sometimes a party that has gone, or a number that hasn't been given yet.
+      number = sim.one_of(model.tickets.map(ticket => ticket.number) + [1, model.issued + 1])
+      expect office.reception("WHY {number}") == model.why(number)
+      expect office.reception("WAIT {number}") == model.wait(number)
     }
   })
 }
