@@ -2,6 +2,7 @@
 import time
 import server/saved_state
 import server/store
+import ./change_rules
 import ./counters { Counter, CounterId }
 import ./parties { Deferral, Number, Party }
 import ./policy { Policy, Priority }
@@ -14,6 +15,7 @@ pub const max_parties = 1_000
 pub type State {
   pub readonly day: time.Date = time.Date { year: 1970, month: 1, day: 1 },
   pub readonly last_number: Int = 0,
+  pub readonly last_to_leave: Number? = none,  // This lets the rules tell leaving from being lost.
   pub readonly parties: store.Table<Number, Party> = store.Table(),
   pub readonly counters: store.Table<CounterId, Counter> = store.Table(),
 }
@@ -23,32 +25,72 @@ pub State is store.Tables
 pub State is saved_state.Stored {
   // This runs after every command, and nothing is saved if a rule is broken.
   fn rules(before: State, after: State, edit tx: saved_state.Tx) {
-    is_new_day = after.day > before.day
     now: Moment = tx.now
 
-    stays_at_counter = is_new_day or after.parties.all_changes(before.parties, (_, was, party) => {
-      if was?.counter() is some(from) and party?.counter() is some(to) { from == to } else { true }
-    })
+    kept_counter = tx.keeps_rule(
+      "a party that's at one counter isn't called to another",
+      every_edit(before, after, (was, party) => change_rules.stays_at_counter(was, party)),
+    )
+    proved require kept_counter
 
-    kept_stays_at_counter =
-      tx.keeps_rule("a party that's at one counter isn't called to another", stays_at_counter)
-    proved require kept_stays_at_counter
+    kept_priority = tx.keeps_rule(
+      "a party keeps its priority, unless it's back after its deadline and so counts from now",
+      every_edit(before, after, (was, party) => change_rules.keeps_priority(was, party, now)),
+    )
+    proved require kept_priority
 
-    keeps_priority = is_new_day
-      or after.parties.all_changes(before.parties, (_, old_party, new_party) => {
-        (some(was), some(party)) = (old_party, new_party) else return true
-        is_overdue = was.status is :away(_, deadline) and now > deadline
-        party.priority == was.priority or is_overdue
-      })
+    kept_deadline = tx.keeps_rule(
+      "a deadline is set at a counter, isn't already past, and doesn't move",
+      every_edit(before, after, (was, party) => change_rules.keeps_deadline(was, party, now)),
+    )
+    proved require kept_deadline
 
-    kept_keeps_priority =
-      tx.keeps_rule("only a party that's away past its deadline loses its priority", keeps_priority)
-    proved require kept_keeps_priority
+    kept_members = tx.keeps_rule(
+      "a party's members and their needs don't change",
+      every_edit(before, after, (was, party) => party.members == was.members),
+    )
+    proved require kept_members
+
+    kept_parties =
+      tx.keeps_rule("a party only goes by being served or by leaving", loses_nobody(before, after))
+    proved require kept_parties
+
+    kept_numbers =
+      tx.keeps_rule("no number is given twice in a day", gives_new_numbers(before, after))
+    proved require kept_numbers
 
     if not tx.skips_proof {
       proved require if before.is_valid() { after.is_valid() }
     }
   }
+}
+
+// Returns whether a rule holds of each party that was edited. On a new day, the same number is a
+// different party.
+inline fn every_edit(before: State, after: State, rule: fn(Party, Party) -> Bool) -> Bool {
+  after.day > before.day or after.parties.all_changes(before.parties, (_, old_party, new_party) => {
+    (some(was), some(party)) = (old_party, new_party) else return true
+    rule(was, party)
+  })
+}
+
+fn loses_nobody(before: State, after: State) -> Bool {
+  after.day > before.day or after.parties.all_changes(before.parties, (number, was, party) => {
+    (some(gone), none) = (was, party) else return true
+    match gone.status {
+      :serving(_, _) => true
+      :called(_, _) => false
+      :waiting | :away(_, _) => after.last_to_leave == number
+    }
+  })
+}
+
+fn gives_new_numbers(before: State, after: State) -> Bool {
+  if after.day != before.day { return after.day > before.day }
+  after.last_number >= before.last_number
+    and after.parties.all_changes(before.parties, (number, was, _) => {
+      was is not none or before.last_number < Int(number) <= after.last_number
+    })
 }
 
 pub const database = saved_state.Database<State>.new()
@@ -63,6 +105,7 @@ pub fn State.move_to(edit self, today: time.Date) {
   if not @is_stale(today) { return }
   @day = today
   @last_number = 0
+  @last_to_leave = none
   @parties.clear()
   @counters.clear()
 }
@@ -272,5 +315,6 @@ pub fn State.come_back(edit self, number: Number, now: Moment) -> Bool {
 // Removes a party that has given up. One that's at a counter is its clerk's to deal with.
 pub fn State.leave(edit self, number: Number) {
   if @party(number).counter() is not none { fail Rejection.at_counter }
+  @last_to_leave = number
   @parties.remove(number)
 }

@@ -1,23 +1,33 @@
 // These tests break each rule in `State.rules` on purpose, which the commands never do.
 
 import ./parties { Status }
-import ./services
+import ./services { Member }
 
+const booked = Moment.epoch() + 9h
 const deadline = Moment.epoch() + 10h
+const away = Status.away(:photo, deadline)
+
+// Returns an office that has just party 1, which has an appointment.
+fn office_with(status: Status) -> State {
+  var state = State.new()
+  number = state.check_in([Member { needs: [:lost] }], :appointment(booked))
+  expect state.parties.update(number, party => { party.status = status })
+  state
+}
+
+// Returns whether the rules let this change be saved, at this time.
+fn allows(before: State, now: Moment, change: fn(edit State)) -> Bool {
+  var after = copy before, tx = saved_state.fake_tx("", now)
+  change(edit after)
+  saved_state.run_rules(before, after, edit tx)
+  tx.broken_rule is none
+}
 
 // Returns whether the rules let a party with this status be edited so, at this time.
 fn is_allowed(status: Status, now: Moment, make_edit: fn(edit Party)) -> Bool {
-  var before = State.new()
-  before.parties.insert(Number(1), Party {
-    members: [services.Member { needs: [:lost] }],
-    priority: :appointment(deadline - 1h),
-    status,
+  allows(office_with(status), now, state => {
+    expect state.parties.update(Number(1), party => make_edit(edit party))
   })
-
-  var after = copy before, tx = saved_state.fake_tx("", now)
-  expect after.parties.update(Number(1), party => make_edit(edit party))
-  saved_state.run_rules(before, after, edit tx)
-  tx.broken_rule is none
 }
 
 test "a party can't be called away from a counter" {
@@ -26,10 +36,78 @@ test "a party can't be called away from a counter" {
   expect not is_allowed(status, deadline, party => { party.status = :called(2, 1) })
 }
 
-fn demote(edit party: Party) { party.priority = :walk_in(:returned_late, deadline) }
+// Returns whether the rules let a party with this status be waiting with this priority.
+fn may_wait_with(priority: Priority, status: Status, now: Moment) -> Bool {
+  is_allowed(status, now, party => { party = Party { ..party, priority, status: :waiting } })
+}
 
 test "a party can't lose its priority unless it's away past its deadline" {
-  expect is_allowed(:away(:photo, deadline), deadline + 1ms, demote)
-  expect not is_allowed(:away(:photo, deadline), deadline, demote)
-  expect not is_allowed(:waiting, deadline + 1ms, demote)
+  late = deadline + 1ms
+  expect may_wait_with(:walk_in(:returned_late, late), away, late)
+  expect may_wait_with(:appointment(booked), away, deadline)
+  expect not may_wait_with(:walk_in(:returned_late, deadline), away, deadline)
+  expect not may_wait_with(:walk_in(:returned_late, late), :waiting, late)
+}
+
+test "a party that's back late counts from now, and from no other time" {
+  late = deadline + 1ms
+  priority: Priority = each(
+    Priority.appointment(booked - 1h),
+    Priority.appointment(booked),
+    Priority.walk_in(:returned_late, late - 1ms),
+    Priority.walk_in(:returned_late, late + 1ms),
+  )
+  expect not may_wait_with(priority, away, late)
+  expect not is_allowed(away, late, party => { party.priority = :walk_in(:returned_late, late) })
+}
+
+test "a deadline can't move" {
+  expect not is_allowed(away, booked, party => {
+    party.status = :away(:photo, deadline + each(-1ms, 1ms))
+  })
+}
+
+test "only a party at a counter can be sent away, and not with a deadline that it can't meet" {
+  status: Status = each(Status.called(1, 1), Status.serving(1, booked))
+  expect is_allowed(status, deadline, party => { party.status = away })
+  expect not is_allowed(:waiting, deadline, party => { party.status = away })
+  expect not is_allowed(status, deadline + 1ms, party => { party.status = away })
+  expect not is_allowed(status, booked - 1h, party => {
+    party.status = :away(:photo, booked - 1ms)
+  })
+}
+
+test "a party's members and needs can't change" {
+  status: Status = each(Status.waiting, Status.called(1, 1), away)
+  expect not is_allowed(status, booked, party => party.members.push(Member { needs: [:lost] }))
+  expect not is_allowed(status, booked, party => { party.members = [Member { needs: [:first] }] })
+}
+
+test "a party can't vanish, unless it has been served or has left" {
+  expect allows(office_with(:serving(1, booked)), booked, state => state.parties.remove(Number(1)))
+
+  status: Status = each(Status.waiting, Status.called(1, 1), away)
+  expect not allows(office_with(status), booked, state => state.parties.remove(Number(1)))
+  for leaver in [Number(1), Number(2)] {
+    is_saved = allows(office_with(status), booked, state => {
+      state.last_to_leave = leaver
+      state.parties.remove(Number(1))
+    })
+
+    expect is_saved == (leaver == Number(1) and status is not :called(_, _))
+  }
+}
+
+test "a number can't be given twice, until the next day" {
+  var before = office_with(:waiting)
+  party = before.party(Number(1))
+  before.leave(Number(1))
+  expect allows(before, booked, state => { _ = state.check_in(party.members, party.priority) })
+  expect not allows(before, booked, state => state.parties.insert(Number(each(1, 2)), party))
+  expect not allows(before, booked, state => { state.last_number = 0 })
+  expect not allows(before, booked, state => { state.day = time.date(booked - 24h) })
+  expect allows(before, booked + 24h, state => {
+    state.move_to(time.date(booked + 24h))
+    expect state.check_in(party.members, party.priority) == Number(1)
+  })
 }

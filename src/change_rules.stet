@@ -1,0 +1,27 @@
+// How one saved change may edit a party, for `State.rules`. These don't call the code that makes
+// the edits, so that a slip there isn't repeated here.
+import ./parties { Party }
+
+pub fn stays_at_counter(was: Party, party: Party) -> Bool {
+  if was.counter() is some(from) and party.counter() is some(to) { from == to } else { true }
+}
+
+pub fn keeps_priority(was: Party, party: Party, now: Moment) -> Bool {
+  is_overdue = was.status is :away(_, deadline) and now > deadline
+  if is_overdue and party.status is not :away(_, _) {
+    party.priority == :walk_in(:returned_late, now)
+  } else {
+    party.priority == was.priority
+  }
+}
+
+// The grace periods aren't saved, so this can't check their length. The claims on `State.defer` do.
+pub fn keeps_deadline(was: Party, party: Party, now: Moment) -> Bool {
+  :away(_, deadline) = party.status else return true
+  match was.status {
+    :away(_, old_deadline) => deadline == old_deadline
+    :called(_, _) | :serving(_, _) => deadline >= now
+      and if was.priority is :appointment(time) { deadline >= time } else { true }
+    :waiting => false
+  }
+}
