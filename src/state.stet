@@ -33,6 +33,12 @@ pub State is saved_state.Stored {
     )
     proved require kept_counter
 
+    kept_order = tx.keeps_rule(
+      "nobody is called ahead of a due appointment that the counter could serve",
+      calls_in_turn(before, after, now),
+    )
+    proved require kept_order
+
     kept_priority = tx.keeps_rule(
       "a party keeps its priority, unless it's back after its deadline and so counts from now",
       every_edit(before, after, (was, party) => change_rules.keeps_priority(was, party, now)),
@@ -71,6 +77,24 @@ inline fn every_edit(before: State, after: State, rule: fn(Party, Party) -> Bool
   after.day > before.day or after.parties.all_changes(before.parties, (_, old_party, new_party) => {
     (some(was), some(party)) = (old_party, new_party) else return true
     rule(was, party)
+  })
+}
+
+// A party that comes to a counter was waiting, and passes no due appointment. A new day begins with
+// nobody waiting, so its first change can't call anyone.
+fn calls_in_turn(before: State, after: State, now: Moment) -> Bool {
+  if after.day > before.day {
+    return after.entries().all(((_, party)) => party.status is :waiting)
+  }
+
+  after.parties.all_changes(before.parties, (_, was, new_party) => {
+    party = new_party else return true
+    id = party.counter() else return true
+    if was?.counter() is not none { return true }
+    counter = after.counters.get(id) else return false
+    was?.status is some(:waiting)
+      and not before.entries()
+        .any(((_, other)) => change_rules.passes_due(party, other, counter, now))
   })
 }
 

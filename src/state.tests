@@ -36,6 +36,42 @@ test "a party can't be called away from a counter" {
   expect not is_allowed(status, deadline, party => { party.status = :called(2, 1) })
 }
 
+// Returns whether a counter with this service may call a new party, while party 1 has this status.
+fn may_call(priority: Priority, service: Service, status: Status, now: Moment) -> Bool {
+  var before = office_with(status)
+  before.sign_in("ann", 1, [service])
+  number = before.check_in([Member { needs: [service] }], priority)
+  allows(before, now, state => {
+    expect state.parties.update(number, party => { party.status = :called(1, 1) })
+  })
+}
+
+test "nobody can be called ahead of a due appointment that's waiting for that counter" {
+  behind: Priority =
+    each(Priority.appointment(booked + 1ms), Priority.walk_in(:no_appointment, booked - 2h))
+  expect not may_call(behind, :lost, :waiting, booked)
+  expect may_call(behind, :lost, :waiting, booked - 1ms)
+  expect may_call(behind, :first, :waiting, booked)
+  expect may_call(behind, :lost, away, booked)
+  expect may_call(:appointment(booked), :lost, :waiting, booked)
+}
+
+test "a party can't get to a counter without waiting, even on a new day" {
+  var before = office_with(away)
+  before.sign_in("ann", 1, [:lost])
+  called = Party { ..before.party(Number(1)), status: :called(1, 1) }
+  expect not allows(before, booked, state => state.parties.put(Number(1), called))
+  expect not allows(before, booked, state => {
+    state.last_number = 2
+    state.parties.put(Number(2), called)
+  })
+
+  expect not allows(before, booked + 24h, state => {
+    state.day = time.date(booked + 24h)
+    state.parties.put(Number(1), called)
+  })
+}
+
 // Returns whether the rules let a party with this status be waiting with this priority.
 fn may_wait_with(priority: Priority, status: Status, now: Moment) -> Bool {
   is_allowed(status, now, party => { party = Party { ..party, priority, status: :waiting } })
