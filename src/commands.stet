@@ -2,6 +2,8 @@
 // uses a port.
 import ./counters { CounterId }
 import ./office { Office }
+import ./parties { Number, Party }
+import ./policy { Policy }
 import ./protocol { ClerkCommand, Command, ReceptionCommand }
 import ./rejection { Rejection }
 import ./services { members_text }
@@ -9,6 +11,51 @@ import ./state { State }
 
 // If this fails, discard the State.
 pub fn run(edit state: State, office: Office, caller: Str, command: Command, now: Moment) -> Text {
+  // The office is only emptied when its date moves forward. The other claims are about one day.
+  spec before = old state
+  spec is_same_day = office.date(now) <= before.day
+  claim state.day == if is_same_day { before.day } else { office.date(now) }
+
+  // CALL gives a free counter the next party that it can serve, and says so. The reply is only
+  // "OK none" if there's no such party.
+  claim if is_same_day
+      and command is :clerk(:call)
+      and before.counter_of(caller) is some(id)
+      and before.is_free(id) {
+    succeeds and is_right_call(before, state, id, office.policy, now, result)
+  }
+
+  // A clerk can always send their party for a photograph or papers.
+  claim if is_same_day
+      and command is :clerk(:defer(number, :photo | :papers))
+      and before.counter_of(caller) is some(id)
+      and before.parties.row(number)?.counter() == id {
+    succeeds
+  }
+
+  // DEFER keeps the party's priority, and tells the clerk the deadline that it saves.
+  claim if is_same_day and succeeds and command is :clerk(:defer(number, reason)) {
+    before.parties.row(number) is some(was)
+      and state.parties.row(number) is some(party)
+      and party.status is :away(_, deadline)
+      and party == Party { ..was, status: :away(reason, deadline) }
+      and deadline == office.policy.return_deadline(was.priority, now)
+      and result == "OK {office.clock_text(deadline)}"
+  }
+
+  // RETURN always lets a deferred party back in, and by its deadline that's just as it was before.
+  claim if is_same_day
+      and command is :reception(:come_back(number))
+      and before.parties.row(number) is some(was)
+      and was.status is :away(_, deadline) {
+    succeeds
+      and if now <= deadline {
+        result == "OK kept" and state.parties.row(number) == Party { ..was, status: :waiting }
+      } else {
+        result == "OK late" and state.parties.row(number)?.status is some(:waiting)
+      }
+  }
+
   state.move_to(office.date(now))
   match command {
     :clerk(action) => run_for_clerk(edit state, office, caller, action, now)
@@ -34,11 +81,7 @@ fn run_for_clerk(
       state.sign_out(own_counter(state, clerk))
       "OK"
     }
-    :call => {
-      id = own_counter(state, clerk)
-      (number, party) = state.call_next(id, office.policy, now) else return "OK none"
-      "OK {number} {members_text(party.members)}"
-    }
+    :call => call(edit state, own_counter(state, clerk), office.policy, now)
     :recall(number) => "OK {state.recall(own_counter(state, clerk), number)}"
     :serve(number) => {
       state.serve(own_counter(state, clerk), number, now)
@@ -51,6 +94,37 @@ fn run_for_clerk(
     :defer(number, reason) => {
       deadline = state.defer(own_counter(state, clerk), number, reason, office.policy, now)
       "OK {office.clock_text(deadline)}"
+    }
+  }
+}
+
+fn call(edit state: State, id: CounterId, policy: Policy, now: Moment) -> Text {
+  claim if (old state).counters.row(id) is not none and (old state).is_free(id) {
+    succeeds and is_right_call(old state, state, id, policy, now, result)
+  }
+
+  (number, party) = state.call_next(id, policy, now) else return "OK none"
+  call_reply(number, party)
+}
+
+fn call_reply(number: Number, party: Party) -> Text { "OK {number} {members_text(party.members)}" }
+
+spec fn is_right_call(
+  before: State,
+  after: State,
+  id: CounterId,
+  policy: Policy,
+  now: Moment,
+  reply: Str,
+) -> Bool {
+  if reply == "OK none" {
+    every number: Number { not before.could_call(id, number) }
+  } else {
+    any number: Number {
+      before.is_next(id, number, policy, now)
+        and after.parties.row(number) is some(party)
+        and party.status == :called(id, 1)
+        and reply == call_reply(number, party)
     }
   }
 }

@@ -136,7 +136,7 @@ pub fn State.move_to(edit self, today: time.Date) {
 
 // ## Terms for claims
 
-spec fn State.is_free(self, id: CounterId) -> Bool {
+pub spec fn State.is_free(self, id: CounterId) -> Bool {
   every number: Number {
     if @parties.row(number) is some(party) { party.counter() != id }
   }
@@ -161,8 +161,23 @@ spec fn State.is_valid(self) -> Bool {
 
 pub proof fn new_state_is_valid() { claim State {}.is_valid() }
 
-spec fn State.could_call(self, id: CounterId, number: Number) -> Bool {
+pub spec fn State.could_call(self, id: CounterId, number: Number) -> Bool {
   @parties.row(number) is some(party) and party.status is :waiting and @handles(id, party)
+}
+
+// Of the parties that a counter could call, none goes before this one.
+pub spec fn State.is_next(
+  self,
+  id: CounterId,
+  number: Number,
+  policy: Policy,
+  now: Moment,
+) -> Bool {
+  @could_call(id, number) and @parties.row(number) is some(party) and every other: Number {
+    if @could_call(id, other) and @parties.row(other) is some(rival) {
+      not queue.goes_before((other, rival), (number, party), policy, now)
+    }
+  }
 }
 
 // ## Lookups
@@ -186,6 +201,14 @@ pub fn State.party_at(self, id: CounterId) -> Entry? {
 pub fn State.open_counters(self) -> List<(CounterId, Counter)> { @counters.all().to_list() }
 
 pub fn State.counter_of(self, clerk: Str) -> CounterId? {
+  claim if result is some(id) {
+    @counters.row(id) is some(counter) and counter.clerk == clerk
+  } else {
+    every id: CounterId {
+      if @counters.row(id) is some(counter) { counter.clerk != clerk }
+    }
+  }
+
   (id, _) = try @open_counters().first_where(((_, counter)) => counter.clerk == clerk)
   id
 }
@@ -237,6 +260,8 @@ pub fn State.call_next(edit self, id: CounterId, policy: Policy, now: Moment) ->
       and @parties.row(number) == party
       and @parties.differs_only_at(old @parties, number)
   }
+
+  claim if succeeds and result is some((number, _)) { (old self).is_next(id, number, policy, now) }
 
   // A due appointment that this counter could call only waits for one that's due no later.
   claim if succeeds and result is some((_, party)) {
