@@ -7,7 +7,7 @@ import ./policy { Policy }
 import ./protocol { ClerkCommand, Command, ReceptionCommand }
 import ./rejection { Rejection }
 import ./services { members_text }
-import ./state { State }
+import ./state { State, max_parties }
 
 // If this fails, discard the State.
 pub fn run(edit state: State, office: Office, caller: Str, command: Command, now: Moment) -> Text {
@@ -15,6 +15,32 @@ pub fn run(edit state: State, office: Office, caller: Str, command: Command, now
   spec before = old state
   spec is_same_day = office.date(now) <= before.day
   claim state.day == if is_same_day { before.day } else { office.date(now) }
+
+  // A command leaves alone every party that it isn't about, and only DONE and LEAVE remove one.
+  claim if is_same_day and succeeds {
+    every number: Number {
+      if before.parties.row(number) is some(was) and state.parties.row(number) != was {
+        may_change(command, before.counter_of(caller), number, was, state.parties.row(number))
+      }
+    }
+  }
+
+  // While there's room, a party is checked in as it was described, and with the priority that it
+  // has earned.
+  claim if is_same_day
+      and command is :reception(:check_in(booked, members))
+      and before.parties.size() < max_parties {
+    succeeds
+      and state.parties.row(Number(state.last_number)) is some(party)
+      and party.members == members
+      and party.status is :waiting
+      and if booked is some(time_of_day)
+          and now <= office.today_at(time_of_day, now) + office.policy.late_grace {
+            party.priority == :appointment(office.today_at(time_of_day, now))
+          } else {
+            party.priority is :walk_in(_, since) and since == now
+          }
+  }
 
   // CALL gives a free counter the next party that it can serve, and says so. The reply is only
   // "OK none" if there's no such party.
@@ -60,6 +86,29 @@ pub fn run(edit state: State, office: Office, caller: Str, command: Command, now
   match command {
     :clerk(action) => run_for_clerk(edit state, office, caller, action, now)
     :reception(action) => run_for_reception(edit state, office, action, now)
+  }
+}
+
+// Whether this command may change party `number` from `was` to `party`, which is none if it has
+// gone. `own` is the caller's counter.
+spec fn may_change(
+  command: Command,
+  own: CounterId?,
+  number: Number,
+  was: Party,
+  party: Party?,
+) -> Bool {
+  is_callers = own is not none and was.counter() == own
+  match command {
+    :clerk(:sign_in(_, _) | :sign_out) | :reception(:check_in(_, _)) => false
+    :clerk(:call) => was.status is :waiting and own is not none and party?.counter() == own
+    :clerk(:recall(named) | :serve(named) | :defer(named, _)) =>
+      named == number and is_callers and party is not none
+    :clerk(:finish(named)) => named == number and is_callers and party is none
+    :reception(:come_back(named)) =>
+      named == number and was.status is :away(_, _) and party is not none
+    :reception(:leave(named)) => named == number and was.counter() is none and party is none
+    :reception(:close(id)) => was.counter() == id and party == Party { ..was, status: :waiting }
   }
 }
 
