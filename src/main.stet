@@ -12,6 +12,10 @@ import ./staff { Roster }
 import ./state { database }
 import ./talk
 
+// The claims on `commands.run` and in talk.stet would miss a second way to the queue.
+claim never uses saved_state.Database.change except [talk.respond]
+claim never uses saved_state.Database.state except [talk.respond]
+
 // Tells passport clerks whom to call next.
 data Options is cli.Cli {
   listen: net.Address,              // where clerks and reception connect

@@ -1,7 +1,7 @@
 // These tests run the real main on a simulated network, disk and clock.
 import tasks
 import server/scenarios {
-  checkpoint, move_clock, power_loss, send_sigterm, set_disk_fault, start, wait, write_bytes,
+  checkpoint, close, move_clock, power_loss, send_sigterm, set_disk_fault, start, wait, write_bytes,
 }
 
 with scenarios
@@ -106,6 +106,54 @@ test "nothing runs without a token for the right role" {
 
     connect_reception("desk")
     expect send("desk", "WALKIN lost") == "OK 1"
+  })
+}
+
+test "a stranger is told the same thing whoever is in the office, and a clerk can't list them" {
+  is_anyone_there = each(false, true)
+  with_server(() => {
+    connect_reception("desk")
+    if is_anyone_there { expect send("desk", "WALKIN lost") == "OK 1" }
+    connect_clerk("ann", "ann")
+    for line in ["QUEUE", "WHY 1", "WAIT 1", "RETURN 1", "LEAVE 1", "CLOSE 1"] {
+      expect hangs_up("stranger's {line}", line, "ERR auth")
+      expect send("ann", line) == "ERR forbidden"
+    }
+
+    expect hangs_up("no such role", "AUTH boss {token_of("rita")}", "ERR auth")
+    expect hangs_up("not a clerk", "AUTH clerk {token_of("rita")}", "ERR auth")
+    expect write_bytes("not text", [u8(0xff), '\n'], 10s).bytes() == "ERR auth\n"
+  })
+}
+
+// The library only slows down guesses from public addresses, and a scene's clients are local.
+test "wrong tokens don't lock the staff out" {
+  with_server(() => {
+    for i in 0..40 {
+      expect hangs_up("guess-{i}", "AUTH reception guess-{i}", "ERR auth")
+    }
+
+    connect_reception("desk")
+  })
+}
+
+test "a party stays with its clerk when their connection drops, and nobody else can act on it" {
+  with_server(() => {
+    connect_reception("desk")
+    for name in ["ann", "bob"] { connect_clerk(name, name) }
+    expect send("desk", "WALKIN lost") == "OK 1"
+    expect send("ann", "SIGNIN 1 lost") == "OK free"
+    expect send("bob", "SIGNIN 2 lost") == "OK free"
+    expect send("ann", "CALL") == "OK 1 lost"
+
+    close("ann")
+    for line in ["RECALL 1", "SERVE 1", "DONE 1", "DEFER 1 photo"] {
+      expect send("bob", line) == "ERR not_yours"
+      expect send("desk", line) == "ERR forbidden"
+    }
+
+    connect_clerk("ann", "ann")
+    expect send("ann", "SERVE 1") == "OK"
   })
 }
 

@@ -4,6 +4,7 @@ import error
 import net
 import server/listener
 import server/rules
+import server/saved_state
 import ./commands
 import ./office { Office }
 import ./protocol
@@ -20,6 +21,13 @@ pub const options: listener.Options = listener.Options {
 }
 
 pub fn handle_connection(edit connection: listener.Connection, office: Office, roster: Roster) {
+  // Nothing reads or changes the queue until a token has been accepted, so no reply to a stranger
+  // can depend on it.
+  claim never uses saved_state.Store except [respond]
+  claim before respond(_, staff, _) {
+    any Roster.authenticate(_, _, _, _) returned known { identical(known, staff) }
+  }
+
   connection.mark_idle()
   first_line = connection.read_line(max_line_size)
   caller = authenticate(connection.socket, roster, first_line) catch reason {
@@ -58,6 +66,16 @@ fn authenticate(socket: net.Conn, roster: Roster, line: [u8]) -> Staff {
 
 // A command is one change to the store, which saves nothing if it's rejected.
 fn respond(office: Office, caller: Staff, line: [u8]) -> Text {
+  // A command runs as it was parsed for the caller's role, in their name and with the office's
+  // settings.
+  claim before commands.run(_, used_office, name, command, _) {
+    identical(used_office, office)
+      and name == caller.name
+      and protocol.parse(line, caller.role) returned :command(command)
+  }
+
+  claim before queries.answer(_, _, _, _) { caller.role is :reception }
+
   match protocol.parse(line, caller.role) {
     :query(query) => {
       // An estimate for a full room can take half a second, and clerks shouldn't wait for it.
