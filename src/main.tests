@@ -210,6 +210,75 @@ test "whatever fails, a party is either called or still waiting, and a confirmed
   })
 }
 
+// Leaves party 1 away, party 2 being served by Ann at counter 1, and party 3 waiting. Bob is free
+// at counter 2.
+fn begin_busy_morning() {
+  connect_reception("desk")
+  for name in ["ann", "bob"] { connect_clerk(name, name) }
+  for _ in 0..3 { expect send("desk", "WALKIN lost").starts_with("OK") }
+  for line in ["SIGNIN 1 lost", "CALL", "DEFER 1 photo", "CALL", "SERVE 2"] {
+    expect send("ann", line).starts_with("OK")
+  }
+
+  expect send("bob", "SIGNIN 2 lost") == "OK free"
+}
+
+// Returns each party's number and where it is, in the order of QUEUE, as in "2 serving, 1 away".
+fn whereabouts(connection: Str) -> Text {
+  connect_reception(connection)
+  listing = send(connection, "QUEUE")
+  listing.lines()[1..].map(line => line.words().list()[..2].join(" ")).join(", ")
+}
+
+test "whatever fails, a command is saved whole or not at all, and nobody else loses their place" {
+  set_time_limit(120s)
+  (connection, line, confirmation, if_saved) = each(
+    ("desk", "WALKIN lost", "OK 4", "2 serving, 3 waiting, 4 waiting, 1 away"),
+    ("desk", "RETURN 1", "OK kept", "2 serving, 1 waiting, 3 waiting"),
+    ("desk", "LEAVE 3", "OK", "2 serving, 1 away"),
+    ("desk", "CLOSE 1", "OK", "2 waiting, 3 waiting, 1 away"),
+    ("ann", "DEFER 2 papers", "OK 09:30", "3 waiting, 1 away, 2 away"),
+    ("ann", "DONE 2", "OK", "3 waiting, 1 away"),
+  )
+  with_server(() => {
+    begin_busy_morning()
+    reply = simulate(() => send(connection, line))
+    found = whereabouts("after")
+    was_dropped = found == "2 serving, 3 waiting, 1 away"
+    expect found == if_saved or (was_dropped and reply != confirmation)
+  })
+}
+
+test "when two commands about one party come at once, it's as if one came first" {
+  // Each race has the two replies and the outcome, for each of the two orders.
+  (first, second, one_way, other_way) = each(
+    (
+      ("bob", "CALL"),
+      ("desk", "LEAVE 3"),
+      "OK 3 lost / ERR at_counter / 2 serving, 3 called, 1 away",
+      "OK none / OK / 2 serving, 1 away",
+    ),
+    (
+      ("bob", "CALL"),
+      ("desk", "RETURN 1"),
+      "OK 3 lost / OK kept / 2 serving, 3 called, 1 waiting",
+      "OK 1 lost / OK kept / 1 called, 2 serving, 3 waiting",
+    ),
+    (
+      ("ann", "DONE 2"),
+      ("desk", "CLOSE 1"),
+      "OK / OK / 3 waiting, 1 away",
+      "ERR closed / OK / 2 waiting, 3 waiting, 1 away",
+    ),
+  )
+  with_server(() => {
+    begin_busy_morning()
+    replies = simulate(only: [], () => tasks.map([first, second], ((who, line)) => send(who, line)))
+    outcome = "{replies.join(" / ")} / {whereabouts("after")}"
+    expect outcome == one_way or outcome == other_way
+  })
+}
+
 test "a deferred party's priority and deadline survive a power failure" {
   (away_for, reply, next) = each((29m, "OK kept", "OK 1 lost"), (31m, "OK late", "OK 2 first"))
   with_server(() => {
