@@ -11,9 +11,10 @@ import ./state { State, max_parties }
 
 // If this fails, discard the State.
 pub fn run(edit state: State, office: Office, caller: Str, command: Command, now: Moment) -> Text {
-  // The office is only emptied when its date moves forward. The other claims are about one day.
   spec before = old state
   spec is_same_day = office.date(now) <= before.day
+
+  // A new day only begins when the office's date moves forward.
   claim state.day == if is_same_day { before.day } else { office.date(now) }
 
   // A command leaves alone every party that it isn't about, and only DONE and LEAVE remove one.
@@ -27,9 +28,8 @@ pub fn run(edit state: State, office: Office, caller: Str, command: Command, now
 
   // While there's room, a party is checked in as it was described, and with the priority that it
   // has earned.
-  claim if is_same_day
-      and command is :reception(:check_in(booked, members))
-      and before.parties.size() < max_parties {
+  claim if command is :reception(:check_in(booked, members))
+      and (not is_same_day or before.parties.size() < max_parties) {
     succeeds
       and state.parties.row(Number(state.last_number)) is some(party)
       and party.members == members
