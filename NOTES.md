@@ -19,12 +19,15 @@
 6. Nobody loses their number or their place because a connection drops or the server restarts.
 7. Only the office's staff can see or change the queue, and only a counter's own clerk can recall,
    serve or defer its party.
+8. A party's members don't change, and nor does its deadline while it's away.
+9. During a day, a party only goes by `DONE` or `LEAVE`, and no number is given twice.
 
 ## Other rules
 - Parties with the same priority, such as two appointments for one time, go in order of their numbers.
 - A party that's exactly at the end of a grace period is in time.
 - A party may be deferred any number of times, and has a new deadline each time.
 - A party that has lost its priority by returning late doesn't get it back.
+- The office is emptied at midnight even of a deferred party whose deadline is later.
 - If a clock change repeats or skips an appointment's time, it's read as the later one.
 - Only a later date starts a new day. If the machine's date was once set too far ahead, the queue
   isn't emptied again until the real date passes it, or the data folder is removed.

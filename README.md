@@ -107,26 +107,56 @@ connection after `ERR auth`, `try_later`, `unknown`, `down`, `too_long` (a line 
 and `overloaded` (too many connections).
 
 ## What's proved
-These hold for every change that's saved, if the library's store works as its authors say:
-- A party is at one counter at most, and doesn't go to another without first leaving that one.
+The proofs take the library's store to work as its authors say, and don't rule out a panic. They
+hold for any grace periods.
+
+These hold for every change that's saved, whichever command made it (`State.rules` in
+src/state.stet). Apart from the first, they're also checked before each save.
 - A counter has one party at most, and handles every need of every member of it.
-- A party's priority doesn't change during the day, unless it's away past its deadline.
+- A party doesn't go to another counter without first leaving the one that it's at.
+- Only a waiting party is called. While a due appointment is waiting that a counter could serve,
+  that counter gets nobody but an appointment for that time or earlier.
+- A party keeps its priority, unless it's back after its deadline. Then it's a walk-in from that
+  moment.
+- A party's members and their needs don't change, and nor does its deadline while it's away.
+- A party doesn't vanish: it was being served, or it's recorded as having left.
+- No number is given twice.
 
-These are proved of the functions in src/state.stet that call, defer and bring back a party:
-- While a due appointment is waiting that a counter could serve, that counter calls nobody but an
-  appointment for that time or earlier.
-- A counter that's open and free always gets a party, if one that it can serve is waiting.
-- A deferred party's deadline allows the whole return grace period, and is never before its
-  appointment's late grace period ends. If it's back by then, it's waiting again with the priority
-  that it had.
+Those that compare a party or a number with its past start afresh each day, since the office is
+emptied, even of a party whose deadline is after midnight.
 
-It's also proved that a party that arrives before its late grace period ends is given its
-appointment's priority.
+These are proved of the commands, once they've been parsed (`run` in src/commands.stet):
+- A new day only begins when the office's date moves forward.
+- While there's room, `WALKIN` and `APPOINTMENT` add a waiting party with the members given. It has
+  its appointment's priority if the late grace period hasn't ended, and otherwise counts from now.
+
+And these, of every command but the one that begins a new day:
+- `CALL` at an open, free counter gets the first party that it can serve, in the order of "Who is
+  called next", and names it. It only replies `OK none` if there's no such party.
+- A clerk can always defer their party for a photograph or papers. `DEFER` keeps its priority, and
+  saves and replies with the deadline that's described above.
+- `RETURN` always lets a deferred party back in. By its deadline, the reply is `OK kept` and it's
+  waiting just as it was before. After that, the reply is `OK late`.
+- `RECALL`, `SERVE`, `DONE` and `DEFER` only change the party that they name, and only if it's at
+  the caller's own counter. `CLOSE` only puts that counter's party back in its place. Only `DONE N`
+  and `LEAVE N` remove party N.
+
+It's also proved that:
+- The list of waiting parties that `QUEUE` and `WHY` use has each of them once, in that same order.
+- The queue is only read or changed for a connection whose token was accepted. A command runs in
+  that person's name, only clerks can work a counter, and only reception can do anything else.
 
 ## What's only tested
-- That each command calls the right function, with the right times and grace periods.
-- The rest of the order, and the rules for recalls and late returns. These are compared with a plain
-  model on random days.
-- Estimates, explanations, local times and the start of a new day.
-- Tokens, roles, and that a clerk can only act on their own party.
-- That what was confirmed survives a crash or a power failure, and that clerks can act at once.
+- That each option sets its own period, and that the defaults are as listed.
+- Parsing a line, the wording of replies, and that they reach the client.
+- The rest of what the commands do, such as signing in and out, counting recalls and which `ERR` is
+  given. Every command and query is compared with a plain model on random days with random periods
+  (src/model.tests).
+- Estimates and explanations, which that model covers too.
+- Local dates and times, and that a new day empties the office.
+- That only the right tokens are accepted.
+- That what was confirmed survives a dropped connection, a crash or a power failure, and that staff
+  can act at once.
+
+Nothing tests `ERR overloaded` or `ERR try_later`. The library only slows down wrong tokens that
+come from a public address, so on the office's own network, only a token's length stops guessing.
