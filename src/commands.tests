@@ -141,6 +141,17 @@ test "a new day starts with an empty office, and with number 1" {
   expect office.calling_order() == [1]
 }
 
+test "a party that's deferred late in the day is given a deadline that the office will keep" {
+  var office = office_with_a_call()
+  office.set_time("23:50")
+  expect office.clerk("ann", "DEFER 1 photo") == "OK 23:59"
+  expect office.reception("WHY 1").ends_with("Keeps their priority if back by 23:59.")
+
+  office.set_time("23:59:59.999")
+  expect office.reception("RETURN 1") == "OK kept"
+  expect office.calling_order() == [1, 2]
+}
+
 test "a clock that's a day behind for a while doesn't empty the office" {
   var office = TestOffice { now: Moment.epoch() + 48h }
   expect office.reception("WALKIN lost") == "OK 1"
