@@ -69,6 +69,16 @@ pub fn run(edit state: State, office: Office, caller: Str, command: Command, now
       and result == "OK {office.clock_text(deadline)}"
   }
 
+  // The office isn't emptied before a deadline that it has given. Dates end with the year 9999.
+  claim if succeeds
+      and command is :clerk(:defer(number, _))
+      and state.parties.row(number)?.status is some(:away(_, deadline))
+      and 0 < state.day.year < 9998 {
+    every moment: Moment {
+      if now <= moment <= deadline { office.date(moment) <= state.day }
+    }
+  }
+
   // RETURN always lets a deferred party back in, and by its deadline that's just as it was before.
   claim if is_same_day
       and command is :reception(:come_back(number))
