@@ -14,7 +14,8 @@
 1. A party is called to only one counter at a time, and a counter has only one party.
 2. A party is only called to a counter that handles all of its members' needs.
 3. Arriving early never puts anyone ahead of an appointment that's already due.
-4. A deferred party that returns in time keeps its original priority.
+4. A deferred party that returns in time keeps its original priority. It's never given a deadline
+   that's after the office is emptied.
 5. A clerk is never told that nobody is waiting while someone whom they can serve is.
 6. Nobody loses their number or their place because a connection drops or the server restarts.
 7. Only the office's staff can see or change the queue, and only a counter's own clerk can recall,
@@ -27,7 +28,6 @@
 - A party that's exactly at the end of a grace period is in time.
 - A party may be deferred any number of times, and has a new deadline each time.
 - A party that has lost its priority by returning late doesn't get it back.
-- The office is emptied at midnight even of a deferred party whose deadline is later.
 - If a clock change repeats or skips an appointment's time, it's read as the later one.
 - Only a later date starts a new day. If the machine's date was once set too far ahead, the queue
   isn't emptied again until the real date passes it, or the data folder is removed.

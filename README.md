@@ -62,7 +62,8 @@ A deferred party has the return grace period to come back to its priority. If it
 appointment, it also has until that one's late grace period ends. After that it queues as a walk-in
 from when it returns.
 
-At midnight the office is emptied, every counter is closed, and numbers start again from 1.
+At midnight the office is emptied, every counter is closed, and numbers start again from 1. So a
+deadline is 23:59 at the latest.
 
 ## The protocol
 A request is one line of words. A reply is `OK …` or `ERR word`, and
@@ -123,10 +124,11 @@ src/state.stet). Apart from the first, they're also checked before each save.
 - No number is given twice.
 
 Those that compare a party or a number with its past start afresh each day, since the office is
-emptied, even of a party whose deadline is after midnight.
+emptied.
 
 These are proved of the commands, once they've been parsed (`run` in src/commands.stet):
-- A new day only begins when the office's date moves forward.
+- A new day only begins when the office's date moves forward, and never before a deadline that
+  `DEFER` gave.
 - While there's room, `WALKIN` and `APPOINTMENT` add a waiting party with the members given. It has
   its appointment's priority if the late grace period hasn't ended, and otherwise counts from now.
 

@@ -23,13 +23,13 @@ pub fn keeps_priority(was: Party, party: Party, now: Moment) -> Bool {
   }
 }
 
-// The grace periods aren't saved, so this can't check their length. The claims on `State.defer` do.
+// The grace periods and the time zone aren't saved, so this can't check how long a party is given.
+// The claims on `State.defer` do.
 pub fn keeps_deadline(was: Party, party: Party, now: Moment) -> Bool {
   :away(_, deadline) = party.status else return true
   match was.status {
     :away(_, old_deadline) => deadline == old_deadline
     :called(_, _) | :serving(_, _) => deadline >= now
-      and if was.priority is :appointment(time) { deadline >= time } else { true }
     :waiting => false
   }
 }

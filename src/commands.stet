@@ -65,7 +65,7 @@ pub fn run(edit state: State, office: Office, caller: Str, command: Command, now
       and state.parties.row(number) is some(party)
       and party.status is :away(_, deadline)
       and party == Party { ..was, status: :away(reason, deadline) }
-      and deadline == office.policy.return_deadline(was.priority, now)
+      and deadline == office.policy.return_deadline(was.priority, now, office.day_end(state.day))
       and result == "OK {office.clock_text(deadline)}"
   }
 
@@ -151,7 +151,7 @@ fn run_for_clerk(
       "OK"
     }
     :defer(number, reason) => {
-      deadline = state.defer(own_counter(state, clerk), number, reason, office.policy, now)
+      deadline = state.defer(own_counter(state, clerk), number, reason, office, now)
       "OK {office.clock_text(deadline)}"
     }
   }

@@ -156,7 +156,7 @@ fn Model.act(edit self, clerk: Str, action: Str, number: Int) -> Text {
     }
     else => {
       appointment_ends = if ticket.arrival is :booked { ticket.minute + @periods.late } else { 0 }
-      deadline = max(@minute + @periods.away, appointment_ends)
+      deadline = min(max(@minute + @periods.away, appointment_ends), 23 * 60 + 59)
       @tickets[index].place = :away(action, deadline)
       "OK {clock(deadline)}"
     }
@@ -337,6 +337,11 @@ fn some_people(on_offer: [Text]) -> List<Person> {
 // Steps and appointments are mostly 5 minutes apart, so these often end exactly at one.
 fn some_period() -> Int { sim.one_of([0, 1, 5, 10, 15, 30, 45]) }
 
+// The longest that's allowed takes an afternoon's deadlines past midnight.
+fn some_grace() -> Int {
+  if Sim.below(8) == 0 { 12 * 60 } else { some_period() }
+}
+
 // Takes one random step in both, and returns the office's reply and the model's.
 fn step(edit office: TestOffice, edit model: Model, on_offer: [Text]) -> (Text, Text) {
   clerk = sim.one_of(["ann", "bob", "cy"])
@@ -394,8 +399,8 @@ test "the office agrees with the model, in every reply" {
   simulate(() => {
     periods = Periods {
       early: some_period(),
-      late: some_period(),
-      away: some_period(),
+      late: some_grace(),
+      away: some_grace(),
       family: some_period(),
     }
 

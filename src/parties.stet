@@ -1,6 +1,6 @@
 // A party is one person, or a family that's served together under one number.
 import ./counters { CounterId }
-import ./policy { Policy, Priority }
+import ./policy { Priority }
 import ./rejection { Rejection }
 import ./services { Members }
 
@@ -44,16 +44,14 @@ pub fn Party.serve(edit self, now: Moment) {
   @status = :serving(counter, now)
 }
 
-// Sends the party away from its counter, and returns when it has to be back.
-pub fn Party.defer(edit self, reason: Deferral, policy: Policy, now: Moment) -> Moment {
+// Sends the party away from its counter.
+pub fn Party.defer(edit self, reason: Deferral, deadline: Moment) {
   if reason is :absent {
     :called(_, calls) = @status else fail Rejection.serving
     if calls < 2 { fail Rejection.recall_first }
   }
 
-  deadline = policy.return_deadline(@priority, now)
   @status = :away(reason, deadline)
-  deadline
 }
 
 // Returns whether the party was in time.

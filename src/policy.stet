@@ -28,18 +28,23 @@ pub fn Policy.priority_on_arrival(self, appointment: Moment?, now: Moment) -> Pr
 }
 
 // Returns the last moment at which a party that's sent away now can come back to its place.
-pub fn Policy.return_deadline(self, priority: Priority, now: Moment) -> Moment {
-  claim result >= now + @return_grace
+// `day_end` is the last one before the office is emptied.
+pub fn Policy.return_deadline(self, priority: Priority, now: Moment, day_end: Moment) -> Moment {
+  claim now <= result <= max(now, day_end)
+  claim result >= min(now + @return_grace, day_end)
 
   // Being called early never costs a party an appointment that it could still have arrived for.
-  claim if priority is :appointment(time) { result >= time + @late_grace }
+  claim if priority is :appointment(time) { result >= min(time + @late_grace, day_end) }
 
   // It's no later than those two need.
-  claim result == now + @return_grace
-    or (priority is :appointment(time) and result == time + @late_grace)
+  claim result <= now + @return_grace
+    or (priority is :appointment(time) and result <= time + @late_grace)
 
-  match priority {
+  grace_end = match priority {
     :appointment(time) => max(now + @return_grace, time + @late_grace)
     :walk_in(_, _) => now + @return_grace
   }
+
+  // The day's end can be past if the clocks went back across midnight.
+  min(grace_end, max(now, day_end))
 }

@@ -4,6 +4,7 @@ import server/saved_state
 import server/store
 import ./change_rules
 import ./counters { Counter, CounterId }
+import ./office { Office }
 import ./parties { Deferral, Number, Party }
 import ./policy { Policy, Priority }
 import ./queue { Entry }
@@ -312,19 +313,24 @@ pub fn State.defer(
   id: CounterId,
   number: Number,
   reason: Deferral,
-  policy: Policy,
+  office: Office,
   now: Moment,
 ) -> Moment {
-  // The party keeps its priority while it's away, and has at least the whole grace period.
+  // The party keeps its priority while it's away, and has the whole grace period unless the day
+  // ends.
+  spec day_end = office.day_end(old @day)
   claim if succeeds {
     (old @parties).row(number) is some(was)
       and @parties.row(number) == Party { ..was, status: :away(reason, result) }
-      and result >= now + policy.return_grace
-      and if was.priority is :appointment(time) { result >= time + policy.late_grace }
+      and result >= min(now + office.policy.return_grace, day_end)
+      and if was.priority is :appointment(time) {
+        result >= min(time + office.policy.late_grace, day_end)
+      }
   }
 
   var party = @own_party(id, number)
-  deadline = party.defer(reason, policy, now)
+  deadline = office.policy.return_deadline(party.priority, now, office.day_end(@day))
+  party.defer(reason, deadline)
   @parties.put(number, party)
   deadline
 }

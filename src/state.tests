@@ -108,9 +108,6 @@ test "only a party at a counter can be sent away, and not with a deadline that i
   expect is_allowed(status, deadline, party => { party.status = away })
   expect not is_allowed(:waiting, deadline, party => { party.status = away })
   expect not is_allowed(status, deadline + 1ms, party => { party.status = away })
-  expect not is_allowed(status, booked - 1h, party => {
-    party.status = :away(:photo, booked - 1ms)
-  })
 }
 
 test "a party's members and needs can't change" {
