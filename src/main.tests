@@ -84,6 +84,17 @@ test "a request that can't be saved isn't confirmed, and the queue can still be 
   })
 }
 
+test "a reply doesn't wait for the requests that were sent after it" {
+  with_server(() => {
+    set_disk_fault(:slow(2s))
+    requests = "AUTH reception {token_of("rita")}\nWALKIN lost\nWALKIN lost\nWALKIN lost"
+    expect send("desk", requests) == "OK rita"
+    for number in 1..=3 {
+      expect write_bytes("desk", "", 10s).bytes() == "OK {number}\n"
+    }
+  })
+}
+
 test "a shutdown doesn't wait for an idle client" {
   with_server(() => {
     connect_reception("desk")
