@@ -42,6 +42,7 @@ pub fn handle_connection(edit connection: listener.Connection, office: Office, r
   loop {
     connection.mark_idle()  // A shutdown doesn't wait for a connection that is between requests.
     line = connection.read_line(max_line_size)
+    connection.flush()  // Or the last reply could be held back until this request had run.
     reply = respond(office, caller, line) catch e {
       match e {
         // The client may be speaking another protocol, so its later lines mustn't run as commands.
