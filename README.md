@@ -142,6 +142,8 @@ And these, of every command but the one that begins a new day:
 - `RECALL`, `SERVE`, `DONE` and `DEFER` only change the party that they name, and only if it's at
   the caller's own counter. `CLOSE` only puts that counter's party back in its place. Only `DONE N`
   and `LEAVE N` remove party N.
+- A counter that's signed in to has just the services that its clerk gave. Nobody else can take it
+  over or change them, and only that clerk's `SIGNOUT` or reception's `CLOSE` closes it.
 
 It's also proved that:
 - The list of waiting parties that `QUEUE` and `WHY` use has each of them once, in that same order.
@@ -151,9 +153,9 @@ It's also proved that:
 ## What's only tested
 - That each option sets its own period, and that the defaults are as listed.
 - Parsing a line, the wording of replies, and that they reach the client.
-- The rest of what the commands do, such as signing in and out, counting recalls and which `ERR` is
-  given. Every command and query is compared with a plain model on random days with random periods
-  (src/model.tests).
+- The rest of what the commands do, such as when a clerk may sign in or out, counting recalls and
+  which `ERR` is given. Every command and query is compared with a plain model on random days with
+  random periods (src/model.tests).
 - Estimates and explanations, which that model covers too.
 - Local dates and times, and that a new day empties the office.
 - That only the right tokens are accepted.

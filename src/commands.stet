@@ -1,6 +1,6 @@
 // Carries out the requests that change something, and words their replies. Nothing here waits or
 // uses a port.
-import ./counters { CounterId }
+import ./counters { Counter, CounterId }
 import ./office { Office }
 import ./parties { Number, Party }
 import ./policy { Policy }
@@ -24,6 +24,22 @@ pub fn run(edit state: State, office: Office, caller: Str, command: Command, now
         may_change(command, before.counter_of(caller), number, was, state.parties.row(number))
       }
     }
+  }
+
+  // Nobody takes over another clerk's counter, or changes the services that they signed in with.
+  claim if is_same_day and succeeds {
+    every id: CounterId {
+      if state.counters.row(id) != before.counters.row(id) {
+        may_change_counter(command, caller, id, before.counters.row(id), state.counters.row(id))
+      }
+    }
+  }
+
+  // A counter has just the services that its clerk gave.
+  claim if succeeds and command is :clerk(:sign_in(id, offered)) {
+    state.counters.row(id) is some(counter)
+      and counter.clerk == caller
+      and counter.services == offered
   }
 
   // While there's room, a party is checked in as it was described, and with the priority that it
@@ -119,6 +135,23 @@ spec fn may_change(
       named == number and was.status is :away(_, _) and party is not none
     :reception(:leave(named)) => named == number and was.counter() is none and party is none
     :reception(:close(id)) => was.counter() == id and party == Party { ..was, status: :waiting }
+  }
+}
+
+// Whether this command may change counter `id` from `was` to `counter`. None means closed.
+spec fn may_change_counter(
+  command: Command,
+  caller: Str,
+  id: CounterId,
+  was: Counter?,
+  counter: Counter?,
+) -> Bool {
+  is_callers = was is some(open) and open.clerk == caller
+  match command {
+    :clerk(:sign_in(named, _)) => named == id and (was is none or is_callers)
+    :clerk(:sign_out) => is_callers and counter is none
+    :reception(:close(named)) => named == id and counter is none
+    else => false
   }
 }
 
