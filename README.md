@@ -129,8 +129,9 @@ emptied.
 These are proved of the commands, once they've been parsed (`run` in src/commands.stet):
 - A new day only begins when the office's date moves forward, and never before a deadline that
   `DEFER` gave.
-- While there's room, `WALKIN` and `APPOINTMENT` add a waiting party with the members given. It has
-  its appointment's priority if the late grace period hasn't ended, and otherwise counts from now.
+- While there's room, `WALKIN` and `APPOINTMENT` add a waiting party with the members given, and
+  reply with its number. It has its appointment's priority if the late grace period hasn't ended,
+  and otherwise counts from now.
 
 And these, of every command but the one that begins a new day:
 - `CALL` at an open, free counter gets the first party that it can serve, in the order of "Who is

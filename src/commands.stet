@@ -58,6 +58,11 @@ pub fn run(edit state: State, office: Office, caller: Str, command: Command, now
           }
   }
 
+  // Reception is told the number that the party will be called by.
+  claim if succeeds and command is :reception(:check_in(_, _)) {
+    result == "OK {Number(state.last_number)}" or result == "OK {Number(state.last_number)} late"
+  }
+
   // CALL gives a free counter the next party that it can serve, and says so. The reply is only
   // "OK none" if there's no such party.
   claim if is_same_day
