@@ -162,6 +162,7 @@ It's also proved that:
 - That only the right tokens are accepted.
 - That what was confirmed survives a dropped connection, a crash or a power failure, and that staff
   can act at once.
+- That one connection too many gets `ERR overloaded`, and staff who are connected can carry on.
 
-Nothing tests `ERR overloaded` or `ERR try_later`. The library only slows down wrong tokens that
-come from a public address, so on the office's own network, only a token's length stops guessing.
+Nothing tests `ERR try_later`. The library only slows down wrong tokens that come from a public
+address, so on the office's own network, only a token's length stops guessing.

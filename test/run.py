@@ -1,9 +1,11 @@
 #!/usr/bin/env python3
 """Takes the built server through its fullest day, on real sockets and with a kill in the middle.
+Then it opens more connections than the server has room for.
 
 The test runner sets PROGRAM and PORT.
 """
 import os
+import resource
 import socket
 import subprocess
 import time
@@ -15,6 +17,7 @@ NUMBERS = list(range(1, 1001))
 ALL_SERVICES = "first+renewal+child+lost+urgent+collection"
 LARGEST_PARTY = " ".join([ALL_SERVICES] * 20)
 LARGEST_PARTY_MINUTES = 20 * 73
+MAX_FILES = 256
 
 # A zone in which it's about noon, so that the day can't end during the test.
 ZONE = f"TEST{time.gmtime().tm_hour - 12}"
@@ -24,7 +27,10 @@ def token_of(name):
     return f"a-token-for-tests-{name}"
 
 
-def start_server():
+def start_server(max_files=None):
+    def limit_files():
+        resource.setrlimit(resource.RLIMIT_NOFILE, (max_files, max_files))
+
     server = subprocess.Popen(
         [os.environ["PROGRAM"], "--listen", f"127.0.0.1:{PORT}", "--late-grace", "2h"],
         env={
@@ -34,15 +40,23 @@ def start_server():
             "TZ": ZONE,
         },
         stdout=subprocess.PIPE,
+        preexec_fn=limit_files if max_files else None,
     )
     assert server.stdout.readline().startswith(b"listening on")
     return server
 
 
+class Overloaded(Exception):
+    pass
+
+
 class Client:
     def __init__(self, role, name):
         self.stream = socket.create_connection(("127.0.0.1", PORT), timeout=30).makefile("rw")
-        assert self.send(f"AUTH {role} {token_of(name)}") == f"OK {name}"
+        reply = self.send(f"AUTH {role} {token_of(name)}")
+        if reply == "ERR overloaded":
+            raise Overloaded
+        assert reply == f"OK {name}"
 
     def send(self, request):
         self.stream.write(request + "\n")
@@ -103,6 +117,18 @@ def check_the_zone_and_the_grace_period():
     ]
 
 
+def connect_until_overloaded():
+    desks = []
+    try:
+        while len(desks) < MAX_FILES:
+            desks.append(Client("reception", "rita"))
+    except Overloaded:
+        # None of the staff who were already connected has been dropped to make room.
+        assert {desk.send("WAIT 1002") for desk in desks} == {"OK 0"}
+    else:
+        raise AssertionError("no connection was refused")
+
+
 def main():
     server = start_server()
     try:
@@ -117,6 +143,9 @@ def main():
 
         server.terminate()
         assert server.wait(10) == 0
+
+        server = start_server(MAX_FILES)
+        connect_until_overloaded()
     finally:
         server.kill()
 
