@@ -101,7 +101,9 @@ followed by MEMBERS. BAND is `due`, `nearly_due`, `walk_in` or `early`.
 
 A clerk stays signed in, and keeps their party, if the connection drops or the server restarts. A
 rejected request changes nothing. After `ERR down` (the disk failed) or no reply, it may or may not
-have happened, so check with `SIGNIN` or `QUEUE` before you send it again.
+have happened, so check with `SIGNIN` or `QUEUE` before you send it again. `QUEUE` only shows what
+has reached the disk, so while that's slow, it may not show the request yet. Look again later, and
+if a party has been checked in twice, `LEAVE` its spare number.
 
 There's room for 1,000 parties of up to 20 people, and counters 1 to 99. The server closes the
 connection after `ERR auth`, `try_later`, `unknown`, `down`, `too_long` (a line over 1,024 bytes)
