@@ -1,6 +1,18 @@
 # Notes
 
 ## Open questions
+- **Should the server refuse commands while the machine's date is behind the queue's?** We say no,
+  and it carries on with no warning. But a 16:00 appointment that's checked in while the date is a
+  day behind counts as yesterday's, so once that's put right, it's called ahead of those that are
+  due. And one command while the date is ahead empties the office, after which midnight doesn't
+  (see the last rule below). Refusing would keep the order right, but would stop the office until
+  the date, or else the data folder, was seen to.
+- **Is the office ever open at midnight?** We say no, so it's emptied then, even of a party that's
+  being served, and `WAIT` doesn't allow for that. Otherwise parties would have to carry over.
+- **Should the server refuse to start with a short token?** We say no, and it only logs a warning.
+  But guesses from the office's own network aren't slowed, so four digits can be found in a second.
+- **Should a check-in be safe to send twice?** We say no, so reception has to look at `QUEUE` after
+  a lost reply. Otherwise each check-in would need a reference of its own.
 - **May a walk-in who has waited very long go ahead of a due appointment?** We say no, since the
   spec says that arriving early *never* does that. So an office that books every minute of its
   counters keeps its walk-ins waiting.
