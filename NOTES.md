@@ -7,20 +7,8 @@
   due. And one command while the date is ahead empties the office, after which midnight doesn't
   (see the last rule below). Refusing would keep the order right, but would stop the office until
   the date, or else the data folder, was seen to.
-- **Is the office ever open at midnight?** We say no, so it's emptied then, even of a party that's
-  being served, and `WAIT` doesn't allow for that. Otherwise parties would have to carry over.
 - **Should the server refuse to start with a short token?** We say no, and it only logs a warning.
   But guesses from the office's own network aren't slowed, so four digits can be found in a second.
-- **Should a check-in be safe to send twice?** We say no, so reception has to look at `QUEUE` after
-  a lost reply. Otherwise each check-in would need a reference of its own.
-- **May a walk-in who has waited very long go ahead of a due appointment?** We say no, since the
-  spec says that arriving early *never* does that. So an office that books every minute of its
-  counters keeps its walk-ins waiting.
-- **Does the server hold the appointment book?** We say no. Reception gives the appointment's time
-  when the party arrives. So no counter is kept idle for an appointment that hasn't come in, and
-  estimates don't allow for one.
-- **Which services, grace periods and priorities does the office have?** The spec names none, so
-  those in README.md are our choices.
 
 ## Rules that must always hold
 1. A party is called to only one counter at a time, and a counter has only one party.
@@ -36,6 +24,11 @@
 9. During a day, a party only goes by `DONE` or `LEAVE`, and no number is given twice.
 
 ## Other rules
+- The office is never open at midnight. So it's emptied then even of a party that's being served,
+  and `WAIT` doesn't allow for that.
+- No walk-in passes a due appointment, however long it has waited.
+- The appointment book is kept outside the server. So no counter is kept idle for an appointment
+  that hasn't come in, and estimates don't allow for one.
 - Parties with the same priority, such as two appointments for one time, go in order of their numbers.
 - A party that's exactly at the end of a grace period is in time.
 - A party may be deferred any number of times, and has a new deadline each time.
