@@ -1,5 +1,6 @@
 // These tests run the real main on a simulated network, disk and clock.
 import tasks
+import time
 import server/scenarios {
   checkpoint, close, move_clock, power_loss, send_sigterm, set_disk_fault, start, wait, write_bytes,
 }
@@ -397,5 +398,48 @@ test "the server doesn't start if a clerk's token is also reception's" {
     since = checkpoint()
     start(["RECEPTION=rita:{token_of("ann")}"])
     expect since.exit_codes() == [2]
+  })
+}
+
+// Sets the machine's date, and leaves its time of day as it is.
+fn set_date(date: Str) {
+  wanted = time.Date.parse(date) else panic("not a date")
+  move_clock(24h * time.days_between(time.date(Clock.now()), wanted))
+}
+
+test "while the machine's date is behind, the office stops, and then it carries on as it was" {
+  is_restarted = each(false, true)
+  with_server(() => {
+    set_date("2027-01-07")
+    connect_reception("desk")
+    connect_clerk("ann", "ann")
+    expect send("desk", "APPOINTMENT 08:55 renewal") == "OK 1"
+    expect send("ann", "SIGNIN 1 renewal") == "OK free"
+
+    set_date("2027-01-06")
+    if is_restarted {
+      start([])
+      for connection in ["desk", "ann"] { close(connection) }
+      connect_reception("desk")
+      connect_clerk("ann", "ann")
+    }
+
+    for (connection, line) in [
+      ("desk", "APPOINTMENT 16:00 renewal"),
+      ("desk", "LEAVE 1"),
+      ("desk", "WAIT 1"),
+      ("desk", "WHY 1"),
+      ("ann", "CALL"),
+    ] {
+      since = checkpoint()
+      expect send(connection, line) == "ERR date"
+      expect since.was_logged("the machine's date is 2027-01-06, but the queue's is 2027-01-07")
+    }
+
+    expect send("desk", "QUEUE") == "OK 1\n1 waiting early renewal"
+
+    set_date("2027-01-07")
+    expect send("desk", "APPOINTMENT 16:00 renewal") == "OK 2"
+    expect send("ann", "CALL") == "OK 1 renewal"
   })
 }
