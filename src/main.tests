@@ -443,3 +443,16 @@ test "while the machine's date is behind, the office stops, and then it carries 
     expect send("ann", "CALL") == "OK 1 renewal"
   })
 }
+
+test "after a date that was ahead, nobody is checked in to a day that won't end" {
+  with_server(() => {
+    set_date("2028-01-07")
+    connect_reception("desk")
+    connect_clerk("ann", "ann")
+    expect send("desk", "WALKIN renewal") == "OK 1"
+    expect send("ann", "SIGNIN 1 renewal") == "OK free"
+
+    set_date("2027-01-07")
+    expect send("desk", "WALKIN lost") == "ERR date"
+  })
+}
