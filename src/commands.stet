@@ -17,6 +17,19 @@ pub fn run(edit state: State, office: Office, caller: Str, command: Command, now
   // A new day only begins when the office's date moves forward.
   claim state.day == if is_same_day { before.day } else { office.date(now) }
 
+  // While the machine's date is behind the queue's, nothing changes.
+  claim if office.date(now) < before.day { fails and identical(state, before) }
+
+  // No command is carried out on another date's queue, whose appointments would be out of order.
+  claim if succeeds { state.day == office.date(now) }
+  claim if succeeds and office.date(now) != before.day {
+    every number: Number {
+      if state.parties.row(number) is not none {
+        command is :reception(:check_in(_, _)) and number == Number(1)
+      }
+    }
+  }
+
   // A command leaves alone every party that it isn't about, and only DONE and LEAVE remove one.
   claim if is_same_day and succeeds {
     every number: Number {
