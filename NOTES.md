@@ -1,12 +1,6 @@
 # Notes
 
 ## Open questions
-- **Should the server refuse commands while the machine's date is behind the queue's?** We say no,
-  and it carries on with no warning. But a 16:00 appointment that's checked in while the date is a
-  day behind counts as yesterday's, so once that's put right, it's called ahead of those that are
-  due. And one command while the date is ahead empties the office, after which midnight doesn't
-  (see the last rule below). Refusing would keep the order right, but would stop the office until
-  the date, or else the data folder, was seen to.
 - **Should the server refuse to start with a short token?** We say no, and it only logs a warning.
   But guesses from the office's own network aren't slowed, so four digits can be found in a second.
 
@@ -22,6 +16,7 @@
    serve or defer its party.
 8. A party's members don't change, and nor does its deadline while it's away.
 9. During a day, a party only goes by `DONE` or `LEAVE`, and no number is given twice.
+10. While the machine's date is behind the queue's, nothing in the office changes.
 
 ## Other rules
 - The office is never open at midnight. So it's emptied then even of a party that's being served,
@@ -34,5 +29,3 @@
 - A party may be deferred any number of times, and has a new deadline each time.
 - A party that has lost its priority by returning late doesn't get it back.
 - If a clock change repeats or skips an appointment's time, it's read as the later one.
-- Only a later date starts a new day. If the machine's date was once set too far ahead, the queue
-  isn't emptied again until the real date passes it, or the data folder is removed.

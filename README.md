@@ -109,6 +109,15 @@ There's room for 1,000 parties of up to 20 people, and counters 1 to 99. The ser
 connection after `ERR auth`, `try_later`, `unknown`, `down`, `too_long` (a line over 1,024 bytes)
 and `overloaded` (too many connections).
 
+## If the date is wrong
+While the machine's date is earlier than the queue's, the server can't know which is true, so it
+stops. Every request but `AUTH` and `QUEUE` gets `ERR date` and changes nothing, and the log gives
+both dates. Once the machine's date is the queue's again, work goes on with every party and counter
+as it was.
+
+A date that jumps ahead looks like a new day, so it still empties the office. A wrong time within
+the same date isn't noticed.
+
 ## What's proved
 The proofs take the library's store to work as its authors say, and don't rule out a panic. They
 hold for any grace periods.
@@ -131,11 +140,13 @@ emptied.
 These are proved of the commands, once they've been parsed (`run` in src/commands.stet):
 - A new day only begins when the office's date moves forward, and never before a deadline that
   `DEFER` gave.
-- While there's room, `WALKIN` and `APPOINTMENT` add a waiting party with the members given, and
+- While the machine's date is behind the queue's, every command is refused and changes nothing.
+- A command that's accepted leaves the queue with the machine's date, and with no party from another.
+- Otherwise, while there's room, `WALKIN` and `APPOINTMENT` add a waiting party with the members given, and
   reply with its number. It has its appointment's priority if the late grace period hasn't ended,
   and otherwise counts from now.
 
-And these, of every command but the one that begins a new day:
+And these, of every command that comes while the machine's date is the queue's:
 - `CALL` at an open, free counter gets the first party that it can serve, in the order of "Who is
   called next", and names it. It only replies `OK none` if there's no such party.
 - A clerk can always defer their party for a photograph or papers. `DEFER` keeps its priority, and

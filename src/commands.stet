@@ -5,24 +5,25 @@ import ./office { Office }
 import ./parties { Number, Party }
 import ./policy { Policy }
 import ./protocol { ClerkCommand, Command, ReceptionCommand }
-import ./rejection { Rejection }
+import ./rejection { Rejection, WrongDate }
 import ./services { members_text }
 import ./state { State, max_parties }
 
 // If this fails, discard the State.
 pub fn run(edit state: State, office: Office, caller: Str, command: Command, now: Moment) -> Text {
   spec before = old state
-  spec is_same_day = office.date(now) <= before.day
+  spec today = office.date(now)
+  spec is_same_day = today == before.day
 
   // A new day only begins when the office's date moves forward.
-  claim state.day == if is_same_day { before.day } else { office.date(now) }
+  claim state.day == if today > before.day { today } else { before.day }
 
   // While the machine's date is behind the queue's, nothing changes.
-  claim if office.date(now) < before.day { fails and identical(state, before) }
+  claim if today < before.day { fails WrongDate and identical(state, before) }
 
   // No command is carried out on another date's queue, whose appointments would be out of order.
-  claim if succeeds { state.day == office.date(now) }
-  claim if succeeds and office.date(now) != before.day {
+  claim if succeeds { state.day == today }
+  claim if succeeds and not is_same_day {
     every number: Number {
       if state.parties.row(number) is not none {
         command is :reception(:check_in(_, _)) and number == Number(1)
@@ -58,7 +59,7 @@ pub fn run(edit state: State, office: Office, caller: Str, command: Command, now
   // While there's room, a party is checked in as it was described, and with the priority that it
   // has earned.
   claim if command is :reception(:check_in(booked, members))
-      and (not is_same_day or before.parties.size() < max_parties) {
+      and (today > before.day or (is_same_day and before.parties.size() < max_parties)) {
     succeeds
       and state.parties.row(Number(state.last_number)) is some(party)
       and party.members == members

@@ -156,8 +156,9 @@ test "a clock that's a day behind for a while doesn't empty the office" {
   var office = TestOffice { now: Moment.epoch() + 48h }
   expect office.reception("WALKIN lost") == "OK 1"
   office.now -= 24h
-  expect office.clerk("ann", "SIGNIN 1 lost") == "OK free"
+  expect office.clerk("ann", "SIGNIN 1 lost") == "ERR date"
   office.now += 24h
+  expect office.clerk("ann", "SIGNIN 1 lost") == "OK free"
   expect office.clerk("ann", "CALL") == "OK 1 lost"
 }
 
@@ -184,4 +185,14 @@ test "a malformed request is told why" {
   }
 
   expect office.reception("SIGNIN 1 lost") == "ERR forbidden"
+}
+
+test "while the date is behind, a request that's malformed or forbidden is still told so" {
+  var office = TestOffice { now: Moment.epoch() + 48h }
+  expect office.reception("WALKIN lost") == "OK 1"
+  office.now -= 1ms
+  expect office.reception("WALKIN") == "ERR args"
+  expect office.reception("WALKIN visa") == "ERR service"
+  expect office.reception("CALL") == "ERR forbidden"
+  expect office.reception("WHY 2") == "ERR date"
 }

@@ -6,6 +6,7 @@ import ./office { Office }
 import ./policy { Policy }
 import ./protocol
 import ./queries
+import ./rejection { Rejection, WrongDate }
 import ./staff { Role }
 import ./state { State }
 
@@ -50,7 +51,10 @@ fn TestOffice.send(edit self, role: Role, name: Str, line: Str) -> Text {
       :command(command) => commands.run(edit draft, office, name, command, @now)
     }
   } catch e {
-    return "ERR {e.name}"
+    return match e {
+      Rejection(reason) => "ERR {reason.name}"
+      WrongDate(_) => "ERR date"
+    }
   }
 
   @state = draft

@@ -6,8 +6,11 @@ import ./protocol { Query }
 import ./state { State }
 
 pub fn answer(saved: State, office: Office, query: Query, now: Moment) -> Text {
+  today = office.date(now)
+  if query is not :list { saved.check_date(today) }
+
   // Until the day's first command, what's saved is an earlier day's.
-  state = if saved.is_stale(office.date(now)) { State.new() } else { saved }
+  state = if saved.is_stale(today) { State.new() } else { saved }
   match query {
     :list => listing(explain.everyone(state, office, now))
     :explain(number) => listing(explain.position(state, number, office, now))

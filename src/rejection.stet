@@ -1,4 +1,7 @@
-// Why a request was rejected. The client gets "ERR" and the case's name.
+// Why a request was rejected.
+import time
+
+// The client gets "ERR" and the case's name.
 pub type Rejection =
   | auth          // The connection didn't begin with AUTH and a valid token.
   | try_later     // Too many wrong tokens have come from this address.
@@ -20,3 +23,6 @@ pub type Rejection =
   | not_away      // The party hasn't been deferred.
   | not_waiting   // The party is at a counter, or away.
   | no_counter    // No open counter can serve the party.
+
+// The machine's date is behind the queue's. The client gets "ERR date", and the log gets the dates.
+pub data WrongDate { machine: time.Date, queue: time.Date }

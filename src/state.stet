@@ -8,7 +8,7 @@ import ./office { Office }
 import ./parties { Deferral, Number, Party }
 import ./policy { Policy, Priority }
 import ./queue { Entry }
-import ./rejection { Rejection }
+import ./rejection { Rejection, WrongDate }
 import ./services { Members, Service }
 
 pub const max_parties = 1_000
@@ -122,11 +122,16 @@ pub const database = saved_state.Database<State>.new()
 
 pub fn State.new() -> State { State {} }
 
-// An earlier date doesn't count, since a machine may boot with its clock behind.
 pub fn State.is_stale(self, today: time.Date) -> Bool { today > @day }
+
+// Fails if the machine's date is behind the queue's, since there's no telling which one is true.
+pub fn State.check_date(self, today: time.Date) {
+  if today < @day { fail WrongDate { machine: today, queue: @day } }
+}
 
 // Empties the office on a new day, or yesterday's appointments would head the queue.
 pub fn State.move_to(edit self, today: time.Date) {
+  @check_date(today)
   if not @is_stale(today) { return }
   @day = today
   @last_number = 0

@@ -9,7 +9,7 @@ import ./commands
 import ./office { Office }
 import ./protocol
 import ./queries
-import ./rejection { Rejection }
+import ./rejection { Rejection, WrongDate }
 import ./staff { Roster, Staff }
 import ./state { database }
 
@@ -48,6 +48,10 @@ pub fn handle_connection(edit connection: listener.Connection, office: Office, r
         // The client may be speaking another protocol, so its later lines mustn't run as commands.
         Rejection(:unknown) => return connection.send("ERR unknown\n")
         Rejection(reason) => "ERR {reason.name}"
+        WrongDate { machine, queue } => {
+          Log.line("the machine's date is {machine}, but the queue's is {queue}")
+          "ERR date"
+        }
         listener.EndReason(reason) => fail reason
         error.Error(failure) => {
           Log.line("can't save a change: {failure}")
