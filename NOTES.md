@@ -9,14 +9,16 @@
 2. A party is only called to a counter that handles all of its members' needs.
 3. Arriving early never puts anyone ahead of an appointment that's already due.
 4. A deferred party that returns in time keeps its original priority. It's never given a deadline
-   that's after the office is emptied.
+   that's after midnight. Only an accepted `NEWDAY` may begin a new day before one.
 5. A clerk is never told that nobody is waiting while someone whom they can serve is.
 6. Nobody loses their number or their place because a connection drops or the server restarts.
 7. Only the office's staff can see or change the queue, and only a counter's own clerk can recall,
    serve or defer its party.
 8. A party's members don't change, and nor does its deadline while it's away.
 9. During a day, a party only goes by `DONE` or `LEAVE`, and no number is given twice.
-10. While the machine's date is behind the queue's, nothing in the office changes.
+10. While the machine's date is behind the queue's, nothing in the office changes except by an
+    accepted `NEWDAY`.
+11. `NEWDAY` never empties an office whose date is the machine's.
 
 ## Other rules
 - The office is never open at midnight. So it's emptied then even of a party that's being served,

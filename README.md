@@ -92,6 +92,7 @@ MEMBERS has one such word for each person. N is a party's number.
 | `RETURN N` | Put a deferred party back in the queue | `OK kept` or `OK late` |
 | `LEAVE N` | Remove a party that's waiting or away | `OK` |
 | `CLOSE COUNTER` | Close an abandoned counter, whose party goes back to its place | `OK` |
+| `NEWDAY YYYY-MM-DD` | Empty an office whose date is ahead (see "If the date is wrong") | `OK` |
 | `WAIT N` | Estimate the wait, if nobody else arrives or returns | `OK` and the minutes, rounded up |
 | `WHY N` | Explain a party's position | A listing of sentences |
 | `QUEUE` | See everyone | A listing, as below |
@@ -111,9 +112,17 @@ and `overloaded` (too many connections).
 
 ## If the date is wrong
 While the machine's date is earlier than the queue's, the server can't know which is true, so it
-stops. Every request but `AUTH` and `QUEUE` gets `ERR date` and changes nothing, and the log gives
-both dates. Once the machine's date is the queue's again, work goes on with every party and counter
-as it was.
+stops. Every request but `AUTH`, `QUEUE` and `NEWDAY` gets `ERR date` and changes nothing, and the
+log gives both dates. `QUEUE` still lists everyone, but its bands and order go by the machine's clock.
+
+On `ERR date`, first check the machine's date and zone, and put them right. Once its date is the
+queue's again, work goes on by itself, with every party and counter as it was.
+
+If the machine is right and the queue's date is ahead, have reception send `NEWDAY` with today's
+true date. That empties the office just as midnight does, even of parties whose deadlines haven't
+come, so note what `QUEUE` shows first. Then clerks sign in again, and parties check in again.
+`NEWDAY` gets `ERR not_behind` if the machine's date isn't earlier than the queue's, and otherwise
+`ERR date` if the date given isn't the machine's.
 
 A date that jumps ahead looks like a new day, so it still empties the office. A wrong time within
 the same date isn't noticed.
@@ -133,18 +142,20 @@ src/state.stet). Apart from the first, they're also checked before each save.
 - A party's members and their needs don't change, and nor does its deadline while it's away.
 - A party doesn't vanish: it was being served, or it's recorded as having left.
 - No number is given twice.
+- The queue's date only goes back if the office is left empty.
 
 Those that compare a party or a number with its past start afresh each day, since the office is
 emptied.
 
 These are proved of the commands, once they've been parsed (`run` in src/commands.stet):
-- A new day only begins when the office's date moves forward, and never before a deadline that
-  `DEFER` gave.
-- While the machine's date is behind the queue's, every command is refused and changes nothing.
+- Except by `NEWDAY`, a new day only begins when the office's date moves forward, and never before a
+  deadline that `DEFER` gave.
+- While the machine's date is behind the queue's, a `NEWDAY` that gives it empties the office. Every
+  other command is refused and changes nothing. At any other time, so is `NEWDAY`.
 - A command that's accepted leaves the queue with the machine's date, and with no party from another.
-- Otherwise, while there's room, `WALKIN` and `APPOINTMENT` add a waiting party with the members given, and
-  reply with its number. It has its appointment's priority if the late grace period hasn't ended,
-  and otherwise counts from now.
+- While there's room and the date isn't behind, `WALKIN` and `APPOINTMENT` add a waiting party with
+  the members given, and reply with its number. It has its appointment's priority if the late grace
+  period hasn't ended, and otherwise counts from now.
 
 And these, of every command that comes while the machine's date is the queue's:
 - `CALL` at an open, free counter gets the first party that it can serve, in the order of "Who is

@@ -15,11 +15,25 @@ pub fn run(edit state: State, office: Office, caller: Str, command: Command, now
   spec today = office.date(now)
   spec is_same_day = today == before.day
 
-  // A new day only begins when the office's date moves forward.
-  claim state.day == if today > before.day { today } else { before.day }
+  // A new day only begins when the office's date moves forward, or by NEWDAY.
+  claim if command is not :new_day(_) {
+    state.day == if today > before.day { today } else { before.day }
+  }
 
-  // While the machine's date is behind the queue's, nothing changes.
-  claim if today < before.day { fails WrongDate and identical(state, before) }
+  // While the machine's date is behind the queue's, nothing changes except by an accepted NEWDAY.
+  claim if today < before.day and command != :new_day(today) {
+    fails WrongDate and identical(state, before)
+  }
+
+  // A NEWDAY that confirms such a date is always accepted, and empties the office.
+  claim if today < before.day and command == :new_day(today) {
+    succeeds and result == "OK" and state.is_empty()
+  }
+
+  // NEWDAY never empties an office whose date is the machine's.
+  claim if today >= before.day and command is :new_day(_) {
+    fails Rejection.not_behind and identical(state, before)
+  }
 
   // No command is carried out on another date's queue, whose appointments would be out of order.
   claim if succeeds { state.day == today }
@@ -104,7 +118,7 @@ pub fn run(edit state: State, office: Office, caller: Str, command: Command, now
       and result == "OK {office.clock_text(deadline)}"
   }
 
-  // The office isn't emptied before a deadline that it has given. Dates end with the year 9999.
+  // Midnight never comes before a deadline that has been given. Dates end with the year 9999.
   claim if succeeds
       and command is :clerk(:defer(number, _))
       and state.parties.row(number)?.status is some(:away(_, deadline))
@@ -127,10 +141,19 @@ pub fn run(edit state: State, office: Office, caller: Str, command: Command, now
       }
   }
 
-  state.move_to(office.date(now))
   match command {
-    :clerk(action) => run_for_clerk(edit state, office, caller, action, now)
-    :reception(action) => run_for_reception(edit state, office, action, now)
+    :clerk(action) => {
+      state.move_to(office.date(now))
+      run_for_clerk(edit state, office, caller, action, now)
+    }
+    :reception(action) => {
+      state.move_to(office.date(now))
+      run_for_reception(edit state, office, action, now)
+    }
+    :new_day(true_date) => {
+      state.go_back_to(office.date(now), true_date)
+      "OK"
+    }
   }
 }
 
@@ -145,7 +168,7 @@ spec fn may_change(
 ) -> Bool {
   is_callers = own is not none and was.counter() == own
   match command {
-    :clerk(:sign_in(_, _) | :sign_out) | :reception(:check_in(_, _)) => false
+    :clerk(:sign_in(_, _) | :sign_out) | :reception(:check_in(_, _)) | :new_day(_) => false
     :clerk(:call) => was.status is :waiting and own is not none and party?.counter() == own
     :clerk(:recall(named) | :serve(named) | :defer(named, _)) =>
       named == number and is_callers and party is not none

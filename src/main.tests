@@ -444,7 +444,7 @@ test "while the machine's date is behind, the office stops, and then it carries 
   })
 }
 
-test "after a date that was ahead, nobody is checked in to a day that won't end" {
+test "after a date that was ahead, the office stops until NEWDAY, and then days end again" {
   with_server(() => {
     set_date("2028-01-07")
     connect_reception("desk")
@@ -454,5 +454,69 @@ test "after a date that was ahead, nobody is checked in to a day that won't end"
 
     set_date("2027-01-07")
     expect send("desk", "WALKIN lost") == "ERR date"
+    expect send("desk", "NEWDAY 2027-01-07") == "OK"
+    expect send("desk", "QUEUE") == "OK 0"
+    expect send("ann", "CALL") == "ERR closed"
+    expect send("desk", "WALKIN lost") == "OK 1"
+    expect send("desk", "NEWDAY 2027-01-07") == "ERR not_behind"
+
+    start([])
+    connect_reception("after")
+    expect send("after", "QUEUE") == "OK 1\n1 waiting walk_in lost"
+
+    set_date("2027-01-08")
+    expect send("after", "QUEUE") == "OK 0"
+    expect send("after", "NEWDAY 2027-01-08") == "ERR not_behind"
+    expect send("after", "WALKIN first") == "OK 1"
+  })
+}
+
+test "NEWDAY changes nothing unless it's from reception, and gives the machine's date" {
+  with_server(() => {
+    set_date("2027-01-07")
+    connect_reception("desk")
+    connect_clerk("ann", "ann")
+    expect send("desk", "WALKIN lost") == "OK 1"
+
+    set_date("2027-01-06")
+    expect send("desk", "NEWDAY 2027-01-07") == "ERR date"
+    for line in ["NEWDAY", "NEWDAY 6/1/2027", "NEWDAY 2027-02-30", "NEWDAY 2027-01-06 now"] {
+      expect send("desk", line) == "ERR args"
+    }
+
+    expect send("ann", "NEWDAY 2027-01-06") == "ERR forbidden"
+
+    set_date("2027-01-07")
+    expect send("desk", "NEWDAY 2027-01-06") == "ERR not_behind"
+    expect send("desk", "NEWDAY 2027-02-30") == "ERR args"
+    expect send("desk", "QUEUE") == "OK 1\n1 waiting walk_in lost"
+  })
+}
+
+test "when two desks send NEWDAY and check a party in at once, neither party is lost" {
+  with_server(() => {
+    set_date("2028-01-07")
+    begin_busy_morning()
+    set_date("2027-01-07")
+    connect_reception("other desk")
+    replies = simulate(only: [], () => tasks.map(["desk", "other desk"], desk => {
+      [send(desk, "NEWDAY 2027-01-07"), send(desk, "WALKIN lost")]
+    }))
+
+    expect replies.map(pair => copy pair[0]).sorted() == ["ERR not_behind", "OK"]
+    expect replies.map(pair => copy pair[1]).sorted() == ["OK 1", "OK 2"]
+    expect whereabouts("after") == "1 waiting, 2 waiting"
+  })
+}
+
+test "whatever fails, NEWDAY is saved whole or not at all" {
+  with_server(() => {
+    set_date("2028-01-07")
+    begin_busy_morning()
+    set_date("2027-01-07")
+    reply = simulate(() => send("desk", "NEWDAY 2027-01-07"))
+    outcome = (whereabouts("after"), send("after", "WALKIN lost"))
+    was_dropped = outcome == ("2 serving, 3 waiting, 1 away", "ERR date")
+    expect outcome == ("", "OK 1") or (was_dropped and reply != "OK")
   })
 }

@@ -8,7 +8,7 @@ import ./staff { Role }
 
 pub type Request = command(Command) | query(Query)
 
-pub type Command = clerk(ClerkCommand) | reception(ReceptionCommand)
+pub type Command = clerk(ClerkCommand) | reception(ReceptionCommand) | new_day(time.Date)
 
 pub type ClerkCommand =
   | sign_in(counter: CounterId, services: List<Service>)
@@ -42,7 +42,7 @@ pub fn parse(line: [u8], role: Role) -> Request {
   request = parse_request(line)
   needed: Role = match request {
     :command(:clerk(_)) => :clerk
-    :command(:reception(_)) | :query(_) => :reception
+    :command(:reception(_) | :new_day(_)) | :query(_) => :reception
   }
 
   if role != needed { fail Rejection.forbidden }
@@ -76,6 +76,7 @@ fn parse_command(words: [Str]) -> Command {
     ["RETURN", number] => :reception(:come_back(parse_number(number)))
     ["LEAVE", number] => :reception(:leave(parse_number(number)))
     ["CLOSE", counter] => :reception(:close(parse_counter(counter)))
+    ["NEWDAY", date] => :new_day(parse_date(date))
     [word, ..] if is_command(word) => fail Rejection.args
     else => fail Rejection.unknown
   }
@@ -83,7 +84,7 @@ fn parse_command(words: [Str]) -> Command {
 
 fn is_command(word: Str) -> Bool {
   word is "SIGNIN" | "SIGNOUT" | "CALL" | "RECALL" | "SERVE" | "DONE" | "DEFER" | "WALKIN"
-    | "APPOINTMENT" | "RETURN" | "LEAVE" | "CLOSE" | "QUEUE" | "WHY" | "WAIT"
+    | "APPOINTMENT" | "RETURN" | "LEAVE" | "CLOSE" | "NEWDAY" | "QUEUE" | "WHY" | "WAIT"
 }
 
 fn parse_digits(word: Str) -> Int { word.parse_digits(10) else fail Rejection.args }
@@ -95,6 +96,8 @@ fn parse_counter(word: Str) -> CounterId {
 }
 
 fn parse_time(word: Str) -> time.TimeOfDay { time.TimeOfDay.parse(word) else fail Rejection.args }
+
+fn parse_date(word: Str) -> time.Date { time.Date.parse(word) else fail Rejection.args }
 
 fn parse_deferral(word: Str) -> Deferral { Deferral.from_name(word) else fail Rejection.args }
 

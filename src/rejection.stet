@@ -23,6 +23,8 @@ pub type Rejection =
   | not_away      // The party hasn't been deferred.
   | not_waiting   // The party is at a counter, or away.
   | no_counter    // No open counter can serve the party.
+  | not_behind    // NEWDAY was sent, but the machine's date isn't behind the queue's.
 
-// The machine's date is behind the queue's. The client gets "ERR date", and the log gets the dates.
+// The machine's date is behind the queue's, and the request isn't a NEWDAY that confirms it. The
+// client gets "ERR date", and the log gets the dates.
 pub data WrongDate { machine: time.Date, queue: time.Date }

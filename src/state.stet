@@ -66,6 +66,12 @@ pub State is saved_state.Stored {
       tx.keeps_rule("no number is given twice in a day", gives_new_numbers(before, after))
     proved require kept_numbers
 
+    kept_day = tx.keeps_rule(
+      "the date only goes back if the office is left empty, as it is by NEWDAY",
+      after.day >= before.day or after.is_empty(),
+    )
+    proved require kept_day
+
     if not tx.skips_proof {
       proved require if before.is_valid() { after.is_valid() }
     }
@@ -100,7 +106,7 @@ fn calls_in_turn(before: State, after: State, now: Moment) -> Bool {
 }
 
 fn loses_nobody(before: State, after: State) -> Bool {
-  after.day > before.day or after.parties.all_changes(before.parties, (number, was, party) => {
+  after.day != before.day or after.parties.all_changes(before.parties, (number, was, party) => {
     (some(gone), none) = (was, party) else return true
     match gone.status {
       :serving(_, _) => true
@@ -111,7 +117,7 @@ fn loses_nobody(before: State, after: State) -> Bool {
 }
 
 fn gives_new_numbers(before: State, after: State) -> Bool {
-  if after.day != before.day { return after.day > before.day }
+  if after.day != before.day { return true }
   after.last_number >= before.last_number
     and after.parties.all_changes(before.parties, (number, was, _) => {
       was is not none or before.last_number < Int(number) <= after.last_number
@@ -132,7 +138,17 @@ pub fn State.check_date(self, today: time.Date) {
 // Empties the office on a new day, or yesterday's appointments would head the queue.
 pub fn State.move_to(edit self, today: time.Date) {
   @check_date(today)
-  if not @is_stale(today) { return }
+  if @is_stale(today) { @begin_day(today) }
+}
+
+// Empties the office and takes its date back to the machine's, if reception confirms that one.
+pub fn State.go_back_to(edit self, today: time.Date, true_date: time.Date) {
+  if today >= @day { fail Rejection.not_behind }
+  if true_date != today { fail WrongDate { machine: today, queue: @day } }
+  @begin_day(today)
+}
+
+fn State.begin_day(edit self, today: time.Date) {
   @day = today
   @last_number = 0
   @last_to_leave = none
@@ -187,6 +203,11 @@ pub spec fn State.is_next(
 }
 
 // ## Lookups
+
+// Returns whether the office is as it is when a day begins.
+pub fn State.is_empty(self) -> Bool {
+  @parties.size() == 0 and @counters.size() == 0 and @last_number == 0 and @last_to_leave is none
+}
 
 pub fn State.entries(self) -> List<Entry> { @parties.all().to_list() }
 
