@@ -444,6 +444,20 @@ test "while the machine's date is behind, the office stops, and then it carries 
   })
 }
 
+test "a clock that's set back a few seconds, to before midnight, is behind too" {
+  (line, reply) = each(("WALKIN lost", "ERR date"), ("NEWDAY 2027-01-06", "OK"))
+  with_server(() => {
+    set_date("2027-01-07")
+    move_clock(-9h + 10s)
+    connect_reception("desk")
+    expect send("desk", "WALKIN lost") == "OK 1"
+
+    move_clock(-30s)
+    expect send("desk", "WHY 1") == "ERR date"
+    expect send("desk", line) == reply
+  })
+}
+
 test "after a date that was ahead, the office stops until NEWDAY, and then days end again" {
   with_server(() => {
     set_date("2028-01-07")
