@@ -1,6 +1,7 @@
 // Compares the requests with a plain model of README.md, which shares no code with them. The model
 // counts in minutes since midnight.
 import sim
+import time
 import ./helpers { TestOffice }
 import ./policy { Period, Policy }
 
@@ -29,6 +30,7 @@ data Periods { early: Int, late: Int, away: Int, family: Int }
 
 data Model {
   periods: Periods,
+  day: Int = 0,  // The queue's date, in days since 1970.
   minute: Int = 9 * 60,
   issued: Int = 0,
   tickets: List<Ticket> = [],
@@ -393,9 +395,41 @@ fn step(edit office: TestOffice, edit model: Model, on_offer: [Text]) -> (Text, 
   }
 }
 
+// Returns the office as it is on the machine's date. If that's behind, so is its time.
+fn Model.on(self, today: Int) -> Model {
+  if today > @day {
+    return Model { periods: @periods, day: today, minute: @minute }
+  }
+
+  Model { ..self, minute: @minute - 24 * 60 * (@day - today) }
+}
+
+fn Model.new_day(edit self, today: Int, given: Int) -> Text {
+  if today >= @day { return "ERR not_behind" }
+  if given != today { return "ERR date" }
+  self = Model { periods: @periods, day: today, minute: @minute }
+  "OK"
+}
+
+// Does what `step` does, or sometimes sends NEWDAY, when the machine's date is `today`.
+fn step_on(today: Int, edit office: TestOffice, edit model: Model, offer: [Text]) -> (Text, Text) {
+  if Sim.below(12) == 0 {
+    given = today + sim.one_of([0, 0, -1, 1])
+    date = time.date(Moment.epoch() + 24h * given)
+    return (office.reception("NEWDAY {date}"), model.new_day(today, given))
+  }
+
+  var draft = Model { ..model.on(today), minute: model.minute }
+  (reply, expected) = step(edit office, edit draft, offer)
+  if today < model.day { return (reply, "ERR date") }
+  if expected.starts_with("OK") { model = draft }
+  (reply, expected)
+}
+
 fn as_period(minutes: Int) -> Period { 1m * minutes }
 
 test "the office agrees with the model, in every reply" {
+  is_date_steady = each(true, false)
   simulate(() => {
     periods = Periods {
       early: some_period(),
@@ -415,18 +449,29 @@ test "the office agrees with the model, in every reply" {
     first = Sim.below(6)
     on_offer: List<Text> = List.filled_by(3, i => copy service_minutes[(first + i) % 6].0)
 
-    var office = TestOffice { policy }, model = Model { periods }
+    var office = TestOffice { policy }, model = Model { periods }, today = 0
     for _ in 0..120 {
       model.minute += sim.one_of([0, 0, 1, 5, 5])
-      office.set_time(clock(model.minute))
-      (reply, expected) = step(edit office, edit model, on_offer)
+      if not is_date_steady and Sim.below(10) == 0 {
+        today = model.day + sim.one_of([0, 0, 0, -1, -1, -365, 1, 365])
+      }
+
+      office.now = Moment.epoch() + 24h * today + 1m * model.minute
+      (reply, expected) = step_on(today, edit office, edit model, on_offer)
       expect reply == expected
-      expect office.reception("QUEUE") == model.queue()
+      seen = model.on(today)
+      expect office.reception("QUEUE") == seen.queue()
 
       // This is sometimes a party that has gone, or a number that hasn't been given yet.
       number = sim.one_of(model.tickets.map(ticket => ticket.number) + [1, model.issued + 1])
-      expect office.reception("WHY {number}") == model.why(number)
-      expect office.reception("WAIT {number}") == model.wait(number)
+      (why, wait): (Text, Text) = if today < model.day {
+        ("ERR date", "ERR date")
+      } else {
+        (seen.why(number), seen.wait(number))
+      }
+
+      expect office.reception("WHY {number}") == why
+      expect office.reception("WAIT {number}") == wait
     }
   })
 }

@@ -1,6 +1,7 @@
 #!/usr/bin/env python3
 """Takes the built server through its fullest day, on real sockets and with a kill in the middle.
-Then it opens more connections than the server has room for.
+Then it opens more connections than the server has room for, and last it sets the date back on a
+full office.
 
 The test runner sets PROGRAM and PORT.
 """
@@ -19,15 +20,19 @@ LARGEST_PARTY = " ".join([ALL_SERVICES] * 20)
 LARGEST_PARTY_MINUTES = 20 * 73
 MAX_FILES = 256
 
-# A zone in which it's about noon, so that the day can't end during the test.
-ZONE = f"TEST{time.gmtime().tm_hour - 12}"
+# Two zones in which it's about noon, so that the day can't end during the test. They're a day apart.
+STARTED = time.time()
+HOURS_SINCE_NOON = (time.gmtime(STARTED).tm_hour - 12) % 24
+ZONE = f"TEST{HOURS_SINCE_NOON - 24}"
+YESTERDAYS_ZONE = f"TEST{HOURS_SINCE_NOON}"
+YESTERDAY = time.strftime("%Y-%m-%d", time.gmtime(STARTED - HOURS_SINCE_NOON * 3600))
 
 
 def token_of(name):
     return f"a-token-for-tests-{name}"
 
 
-def start_server(max_files=None):
+def start_server(max_files=None, zone=ZONE):
     def limit_files():
         resource.setrlimit(resource.RLIMIT_NOFILE, (max_files, max_files))
 
@@ -37,7 +42,7 @@ def start_server(max_files=None):
             **os.environ,
             "CLERKS": ",".join(f"{name}:{token_of(name)}" for name in CLERKS),
             "RECEPTION": f"rita:{token_of('rita')}",
-            "TZ": ZONE,
+            "TZ": zone,
         },
         stdout=subprocess.PIPE,
         preexec_fn=limit_files if max_files else None,
@@ -129,6 +134,22 @@ def connect_until_overloaded():
         raise AssertionError("no connection was refused")
 
 
+def fill_the_room_again():
+    desk = Client("reception", "rita")
+    for _ in range(len(NUMBERS) - len(desk.listing("QUEUE"))):
+        assert desk.send(f"WALKIN {LARGEST_PARTY}").startswith("OK")
+
+
+def begin_a_new_day():
+    desk, clerk = Client("reception", "rita"), Client("clerk", CLERKS[0])
+    assert clerk.send("CALL") == "ERR date"
+    assert len(desk.listing("QUEUE")) == len(NUMBERS)
+    assert desk.send(f"NEWDAY {YESTERDAY}") == "OK"
+    assert clerk.send("CALL") == "ERR closed"
+    assert desk.send("WALKIN lost") == "OK 1"
+    assert desk.listing("QUEUE") == ["1 waiting walk_in lost"]
+
+
 def main():
     server = start_server()
     try:
@@ -146,6 +167,16 @@ def main():
 
         server = start_server(MAX_FILES)
         connect_until_overloaded()
+        server.kill()
+        server.wait()
+
+        server = start_server()
+        fill_the_room_again()
+        server.kill()
+        server.wait()
+
+        server = start_server(zone=YESTERDAYS_ZONE)
+        begin_a_new_day()
     finally:
         server.kill()
 
