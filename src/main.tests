@@ -401,6 +401,27 @@ test "the server doesn't start if a clerk's token is also reception's" {
   })
 }
 
+test "the server doesn't start with a short token, and names the setting but not the token" {
+  (setting, value) =
+    each(("CLERKS", "ann:ann-example-token,bob:1234"), ("RECEPTION", "rita:123456789012345"))
+  with_server(() => {
+    send_sigterm()
+    since = checkpoint()
+    start(["{setting}={value}"])
+    expect since.exit_codes() == [2]
+    expect since.output() == ""
+    expect since.was_logged("error: {setting}: ")
+    expect not since.was_logged("1234")
+  })
+}
+
+test "a token of 16 bytes is enough" {
+  with_server(() => {
+    start(["RECEPTION=rita:1234567890123456"])
+    expect send("desk", "AUTH reception 1234567890123456") == "OK rita"
+  })
+}
+
 // Sets the machine's date, and leaves its time of day as it is.
 fn set_date(date: Str) {
   wanted = time.Date.parse(date) else panic("not a date")
