@@ -415,6 +415,37 @@ test "the server doesn't start with a short token, and names the setting but not
   })
 }
 
+test "only a token's own size in bytes decides whether the server starts, however it's listed" {
+  set_time_limit(120s)
+  (setting, role) = each(("CLERKS", "clerk"), ("RECEPTION", "reception"))
+  size = each(15, 16)
+
+  // Each way to write eve's token, and what she then sends. They all end in `size - 4` digits.
+  (form, prefix) = each(
+    ("eve:abcd#", "abcd"),
+    ("eve:abcd#,zed:zed-example-token", "abcd"),
+    ("yan:yan-example-token,eve:a:b:#,zed:zed-example-token", "a:b:"),
+    ("eve:éé#", "éé"),
+    (`{"abcd#":"eve"}`, "abcd"),
+    (` { "zed-example-token": "zed", "a,b:#": "eve" } `, "a,b:"),
+    (`{"\u0061\u00e9\"#":"eve"}`, `aé"`),
+  )
+  digits = "7".repeat(size - 4)
+  with_server(() => {
+    send_sigterm()
+    since = checkpoint()
+    start(["{setting}={form.replace("#", digits)}"])
+    if size < 16 {
+      expect since.exit_codes() == [2]
+      expect since.was_logged("error: {setting}: ")
+    } else {
+      expect send("eve", "AUTH {role} {prefix}{digits}") == "OK eve"
+    }
+
+    expect not since.was_logged(digits)
+  })
+}
+
 test "a token of 16 bytes is enough" {
   with_server(() => {
     start(["RECEPTION=rita:1234567890123456"])

@@ -23,6 +23,9 @@ pub fn Roster.from_env() -> Roster {
 }
 
 pub fn Roster.authenticate(self, socket: net.Conn, role: Role, token: Str) -> Staff {
+  // A token that's short enough to guess never lets anyone in.
+  claim if token.size < 16 { fails }
+
   tokens = match role {
     :clerk => @clerks
     :reception => @reception
