@@ -1,8 +1,7 @@
 # Notes
 
 ## Open questions
-- **Should the server refuse to start with a short token?** We say no, and it only logs a warning.
-  But guesses from the office's own network aren't slowed, so four digits can be found in a second.
+None.
 
 ## Rules that must always hold
 1. A party is called to only one counter at a time, and a counter has only one party.
@@ -19,6 +18,7 @@
 10. While the machine's date is behind the queue's, nothing in the office changes except by an
     accepted `NEWDAY`.
 11. `NEWDAY` never empties an office whose date is the machine's.
+12. No token under 16 bytes ever lets anyone in.
 
 ## Other rules
 - The office is never open at midnight. So it's emptied then even of a party that's being served,

@@ -11,8 +11,9 @@ walk-ins, families and people who were sent away to fix their papers. The queue 
     export RECEPTION=rita:rita-example-token
     tmp/main --listen 127.0.0.1:7000
 
-For real use, make each token with `openssl rand -hex 16`. Connections aren't encrypted, so keep
-them on the office's own network. Times are in the machine's zone, or the one in `TZ`.
+For real use, make each token with `openssl rand -hex 16`. If any is under 16 bytes, the server
+exits with code 2. Connections aren't encrypted, so keep them on the office's own network. Times are
+in the machine's zone, or the one in `TZ`.
 
 | Option | Default | |
 |-|-|-|
@@ -174,6 +175,7 @@ It's also proved that:
 - The list of waiting parties that `QUEUE` and `WHY` use has each of them once, in that same order.
 - The queue is only read or changed for a connection whose token was accepted. A command runs in
   that person's name, only clerks can work a counter, and only reception can do anything else.
+- A token under 16 bytes is never accepted.
 
 ## What's only tested
 - That each option sets its own period, and that the defaults are as listed.
@@ -183,7 +185,7 @@ It's also proved that:
   random periods (src/model.tests).
 - Estimates and explanations, which that model covers too.
 - Local dates and times, and that a new day empties the office.
-- That only the right tokens are accepted.
+- That only the right tokens are accepted, and that the server doesn't start with a short one.
 - That what was confirmed survives a dropped connection, a crash or a power failure, and that staff
   can act at once.
 - That one connection too many gets `ERR overloaded`, and staff who are connected can carry on.
