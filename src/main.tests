@@ -311,6 +311,19 @@ test "a deferred party's priority and deadline survive a power failure" {
   })
 }
 
+test "a party that's hours early is served, and can be deferred until after its appointment" {
+  with_server(() => {
+    connect_reception("desk")
+    connect_clerk("ann", "ann")
+    expect send("desk", "APPOINTMENT 16:00 renewal") == "OK 1"
+    expect send("ann", "SIGNIN 1 renewal") == "OK free"
+    expect send("ann", "CALL") == "OK 1 renewal"
+    expect send("ann", "SERVE 1") == "OK"
+    expect send("desk", "QUEUE") == "OK 1\n1 serving 1 renewal"
+    expect send("ann", "DEFER 1 photo") == "OK 16:10"
+  })
+}
+
 // The periods that a server should be using, in minutes. The defaults are those in README.md.
 data Minutes { early: Int = 5, late: Int = 10, away: Int = 30, family: Int = 10 }
 

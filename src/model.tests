@@ -336,6 +336,11 @@ fn some_people(on_offer: [Text]) -> List<Person> {
   List.filled_by(sim.one_of([1, 1, 2, 3]), _ => some_services(on_offer, 3))
 }
 
+// Most parties come at about their time, but some come at any time of the day.
+fn some_appointment(minute: Int) -> Int {
+  if Sim.below(5) == 0 { Sim.below(24 * 60) } else { minute - 20 + 5 * Sim.below(12) }
+}
+
 // Steps and appointments are mostly 5 minutes apart, so these often end exactly at one.
 fn some_period() -> Int { sim.one_of([0, 1, 5, 10, 15, 30, 45]) }
 
@@ -363,7 +368,7 @@ fn step(edit office: TestOffice, edit model: Model, on_offer: [Text]) -> (Text, 
       (office.reception("WALKIN {words(people)}"), model.check_in(none, people))
     }
     2..=3 => {
-      (booked, people) = (model.minute - 20 + 5 * Sim.below(12), some_people(on_offer))
+      (booked, people) = (some_appointment(model.minute), some_people(on_offer))
       (
         office.reception("APPOINTMENT {clock(booked)} {words(people)}"),
         model.check_in(booked, people),

@@ -110,6 +110,14 @@ test "only a party at a counter can be sent away, and not with a deadline that i
   expect not is_allowed(status, deadline + 1ms, party => { party.status = away })
 }
 
+test "a party can't be given a deadline that's before its appointment" {
+  status: Status = each(Status.called(1, 1), Status.serving(1, booked - 1h))
+  expect is_allowed(status, booked - 1h, party => { party.status = :away(:photo, booked) })
+  expect not is_allowed(status, booked - 1h, party => {
+    party.status = :away(:photo, booked - 1ms)
+  })
+}
+
 test "a party's members and needs can't change" {
   status: Status = each(Status.waiting, Status.called(1, 1), away)
   expect not is_allowed(status, booked, party => party.members.push(Member { needs: [:lost] }))
