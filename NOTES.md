@@ -19,6 +19,7 @@ None.
     accepted `NEWDAY`.
 11. `NEWDAY` never empties an office whose date is the machine's.
 12. No token under 16 bytes ever lets anyone in.
+13. A deferred party's deadline isn't before its appointment, if that falls by the day's end.
 
 ## Other rules
 - The office is never open at midnight. So it's emptied then even of a party that's being served,

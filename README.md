@@ -141,6 +141,7 @@ src/state.stet). Apart from the first, they're also checked before each save.
 - A party keeps its priority, unless it's back after its deadline. Then it's a walk-in from that
   moment.
 - A party's members and their needs don't change, and nor does its deadline while it's away.
+- A deferred party's deadline isn't before its appointment, if that falls by the day's end.
 - A party doesn't vanish: it was being served, or it's recorded as having left.
 - No number is given twice.
 - The queue's date only goes back if the office is left empty.

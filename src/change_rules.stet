@@ -23,8 +23,7 @@ pub fn keeps_priority(was: Party, party: Party, now: Moment) -> Bool {
   }
 }
 
-// The grace periods and the time zone aren't saved, so this can't check how long a party is given.
-// The claims on `State.defer` do.
+// The grace periods aren't saved, so this can't check their length. The claims on `State.defer` do.
 pub fn keeps_deadline(was: Party, party: Party, now: Moment) -> Bool {
   :away(_, deadline) = party.status else return true
   match was.status {
@@ -32,4 +31,10 @@ pub fn keeps_deadline(was: Party, party: Party, now: Moment) -> Bool {
     :called(_, _) | :serving(_, _) => deadline >= now
     :waiting => false
   }
+}
+
+// An appointment can be after the day's end, if its time is skipped or the zone has been changed.
+pub fn waits_for_appointment(party: Party, day_end: Moment) -> Bool {
+  (:away(_, deadline), :appointment(time)) = (party.status, party.priority) else return true
+  deadline >= min(time, day_end)
 }

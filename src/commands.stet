@@ -45,6 +45,9 @@ pub fn run(edit state: State, office: Office, caller: Str, command: Command, now
     }
   }
 
+  // The rules on saved changes are told when the day really ends.
+  claim if succeeds { state.day_end == office.day_end(today) }
+
   // A command leaves alone every party that it isn't about, and only DONE and LEAVE remove one.
   claim if is_same_day and succeeds {
     every number: Number {
@@ -52,6 +55,8 @@ pub fn run(edit state: State, office: Office, caller: Str, command: Command, now
         may_change(command, before.counter_of(caller), number, was, state.parties.row(number))
       }
     }
+  } by {
+    cases command
   }
 
   // Nobody takes over another clerk's counter, or changes the services that they signed in with.
@@ -141,19 +146,13 @@ pub fn run(edit state: State, office: Office, caller: Str, command: Command, now
       }
   }
 
+  date = office.date(now)
+  if command is :new_day(true_date) { state.go_back_to(date, true_date) }
+  state.move_to(date, office.day_end(date))
   match command {
-    :clerk(action) => {
-      state.move_to(office.date(now))
-      run_for_clerk(edit state, office, caller, action, now)
-    }
-    :reception(action) => {
-      state.move_to(office.date(now))
-      run_for_reception(edit state, office, action, now)
-    }
-    :new_day(true_date) => {
-      state.go_back_to(office.date(now), true_date)
-      "OK"
-    }
+    :clerk(action) => run_for_clerk(edit state, office, caller, action, now)
+    :reception(action) => run_for_reception(edit state, office, action, now)
+    :new_day(_) => "OK"
   }
 }
 
@@ -226,7 +225,7 @@ fn run_for_clerk(
       "OK"
     }
     :defer(number, reason) => {
-      deadline = state.defer(own_counter(state, clerk), number, reason, office, now)
+      deadline = state.defer(own_counter(state, clerk), number, reason, office.policy, now)
       "OK {office.clock_text(deadline)}"
     }
   }

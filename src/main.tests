@@ -324,6 +324,17 @@ test "a party that's hours early is served, and can be deferred until after its 
   })
 }
 
+test "a party can be deferred even if a change of zone has put its appointment after midnight" {
+  with_server(() => {
+    connect_reception("desk")
+    expect send("desk", "APPOINTMENT 23:00 renewal") == "OK 1"
+    start(["TZ=TEST-3"])
+    connect_clerk("ann", "ann")
+    for line in ["SIGNIN 1 renewal", "CALL"] { expect send("ann", line).starts_with("OK") }
+    expect send("ann", "DEFER 1 photo") == "OK 23:59"
+  })
+}
+
 // The periods that a server should be using, in minutes. The defaults are those in README.md.
 data Minutes { early: Int = 5, late: Int = 10, away: Int = 30, family: Int = 10 }
 

@@ -4,7 +4,6 @@ import server/saved_state
 import server/store
 import ./change_rules
 import ./counters { Counter, CounterId }
-import ./office { Office }
 import ./parties { Deferral, Number, Party }
 import ./policy { Policy, Priority }
 import ./queue { Entry }
@@ -15,6 +14,7 @@ pub const max_parties = 1_000
 
 pub type State {
   pub readonly day: time.Date = time.Date { year: 1970, month: 1, day: 1 },
+  pub readonly day_end: Moment = Moment.epoch() + 24h - 1ms,  // The rules don't know the zone.
   pub readonly last_number: Int = 0,
   pub readonly last_to_leave: Number? = none,  // This lets the rules tell leaving from being lost.
   pub readonly parties: store.Table<Number, Party> = store.Table(),
@@ -51,6 +51,15 @@ pub State is saved_state.Stored {
       every_edit(before, after, (was, party) => change_rules.keeps_deadline(was, party, now)),
     )
     proved require kept_deadline
+
+    kept_appointment = tx.keeps_rule(
+      "a deadline isn't before the party's appointment, unless the day ends first",
+      after.parties.all_changes(before.parties, (_, _, new_party) => {
+        party = new_party else return true
+        change_rules.waits_for_appointment(party, after.day_end)
+      }),
+    )
+    proved require kept_appointment
 
     kept_members = tx.keeps_rule(
       "a party's members and their needs don't change",
@@ -136,9 +145,10 @@ pub fn State.check_date(self, today: time.Date) {
 }
 
 // Empties the office on a new day, or yesterday's appointments would head the queue.
-pub fn State.move_to(edit self, today: time.Date) {
+pub fn State.move_to(edit self, today: time.Date, day_end: Moment) {
   @check_date(today)
   if @is_stale(today) { @begin_day(today) }
+  @day_end = day_end  // This can change during a day, if the server is restarted in another zone.
 }
 
 // Empties the office and takes its date back to the machine's, if reception confirms that one.
@@ -339,23 +349,22 @@ pub fn State.defer(
   id: CounterId,
   number: Number,
   reason: Deferral,
-  office: Office,
+  policy: Policy,
   now: Moment,
 ) -> Moment {
   // The party keeps its priority while it's away, and has the whole grace period unless the day
   // ends.
-  spec day_end = office.day_end(old @day)
   claim if succeeds {
     (old @parties).row(number) is some(was)
       and @parties.row(number) == Party { ..was, status: :away(reason, result) }
-      and result >= min(now + office.policy.return_grace, day_end)
+      and result >= min(now + policy.return_grace, old @day_end)
       and if was.priority is :appointment(time) {
-        result >= min(time + office.policy.late_grace, day_end)
+        result >= min(time + policy.late_grace, old @day_end)
       }
   }
 
   var party = @own_party(id, number)
-  deadline = office.policy.return_deadline(party.priority, now, office.day_end(@day))
+  deadline = policy.return_deadline(party.priority, now, @day_end)
   party.defer(reason, deadline)
   @parties.put(number, party)
   deadline

@@ -118,6 +118,18 @@ test "a party can't be given a deadline that's before its appointment" {
   })
 }
 
+test "a deadline can be before an appointment only at the day's end, even for a new party" {
+  before = office_with(:called(1, 1))
+  number = Number(each(1, 2))
+  (day_end, is_saved) = each((booked - 1h, true), (booked - 1h + 1ms, false), (booked, false))
+  party = Party { ..before.party(Number(1)), status: :away(:photo, booked - 1h) }
+  expect is_saved == allows(before, booked - 2h, state => {
+    state.day_end = day_end
+    state.last_number = 2
+    state.parties.put(number, party)
+  })
+}
+
 test "a party's members and needs can't change" {
   status: Status = each(Status.waiting, Status.called(1, 1), away)
   expect not is_allowed(status, booked, party => party.members.push(Member { needs: [:lost] }))
@@ -148,7 +160,7 @@ test "a number can't be given twice, until the next day" {
   expect not allows(before, booked, state => { state.last_number = 0 })
   expect not allows(before, booked, state => { state.day = time.date(booked - 24h) })
   expect allows(before, booked + 24h, state => {
-    state.move_to(time.date(booked + 24h))
+    state.move_to(time.date(booked + 24h), state.day_end + 24h)
     expect state.check_in(party.members, party.priority) == Number(1)
   })
 }
