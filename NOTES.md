@@ -32,3 +32,4 @@ None.
 - A party may be deferred any number of times, and has a new deadline each time.
 - A party that has lost its priority by returning late doesn't get it back.
 - If a clock change repeats or skips an appointment's time, it's read as the later one.
+- After a failed sync, commands get `ERR down` while the disk fails, even if the date is behind.

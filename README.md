@@ -113,8 +113,9 @@ and `overloaded` (too many connections).
 
 ## If the date is wrong
 While the machine's date is earlier than the queue's, the server can't know which is true, so it
-stops. Every request but `AUTH`, `QUEUE` and `NEWDAY` gets `ERR date` and changes nothing, and the
-log gives both dates. `QUEUE` still lists everyone, but its bands and order go by the machine's clock.
+stops work. Every request but `AUTH`, `QUEUE` and `NEWDAY` gets `ERR date` and changes nothing, and
+the log gives both dates. `QUEUE` still lists everyone, but its bands and order go by the machine's
+clock.
 
 On `ERR date`, first check the machine's date and zone, and put them right. Once its date is the
 queue's again, work goes on by itself, with every party and counter as it was.
@@ -154,7 +155,8 @@ These are proved of the commands, once they've been parsed (`run` in src/command
   deadline that `DEFER` gave.
 - While the machine's date is behind the queue's, a `NEWDAY` that gives it empties the office. Every
   other command is refused and changes nothing. At any other time, so is `NEWDAY`.
-- A command that's accepted leaves the queue with the machine's date, and with no party from another.
+- A command that's accepted leaves the queue with the machine's date, and with no party from another
+  date.
 - While there's room and the date isn't behind, `WALKIN` and `APPOINTMENT` add a waiting party with
   the members given, and reply with its number. It has its appointment's priority if the late grace
   period hasn't ended, and otherwise counts from now.
@@ -185,7 +187,9 @@ It's also proved that:
   which `ERR` is given. Every command and query is compared with a plain model on random days with
   random periods (src/model.tests).
 - Estimates and explanations, which that model covers too.
-- Local dates and times, and that a new day empties the office.
+- Local dates and times, and that midnight closes the counters.
+- That commands are given the machine's time, that `WAIT` and `WHY` are refused while its date is
+  behind, and that the log gives both dates.
 - That only the right tokens are accepted, and that the server doesn't start with a short one.
 - That what was confirmed survives a dropped connection, a crash or a power failure, and that staff
   can act at once.

@@ -20,7 +20,7 @@ LARGEST_PARTY = " ".join([ALL_SERVICES] * 20)
 LARGEST_PARTY_MINUTES = 20 * 73
 MAX_FILES = 256
 
-# Two zones in which it's about noon, so that the day can't end during the test. They're a day apart.
+# Two zones, a day apart, in which it's about noon, so that the day can't end during the test.
 STARTED = time.time()
 HOURS_SINCE_NOON = (time.gmtime(STARTED).tm_hour - 12) % 24
 ZONE = f"TEST{HOURS_SINCE_NOON - 24}"
