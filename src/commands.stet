@@ -50,13 +50,7 @@ pub fn run(edit state: State, office: Office, caller: Str, command: Command, now
 
   // A command leaves alone every party that it isn't about, and only DONE and LEAVE remove one.
   claim if is_same_day and succeeds {
-    every number: Number {
-      if before.parties.row(number) is some(was) and state.parties.row(number) != was {
-        may_change(command, before.counter_of(caller), number, was, state.parties.row(number))
-      }
-    }
-  } by {
-    cases command
+    spares_others(command, before.counter_of(caller), before, state)
   }
 
   // Nobody takes over another clerk's counter, or changes the services that they signed in with.
@@ -156,6 +150,16 @@ pub fn run(edit state: State, office: Office, caller: Str, command: Command, now
   }
 }
 
+// Whether each party that has changed is one that this command may change.
+spec fn spares_others(command: Command, own: CounterId?, before: State, after: State) -> Bool {
+  opaque
+  every number: Number {
+    if before.parties.row(number) is some(was) and after.parties.row(number) != was {
+      may_change(command, own, number, was, after.parties.row(number))
+    }
+  }
+}
+
 // Whether this command may change party `number` from `was` to `party`, which is none if it has
 // gone. `own` is the caller's counter.
 spec fn may_change(
@@ -203,6 +207,11 @@ fn run_for_clerk(
   command: ClerkCommand,
   now: Moment,
 ) -> Text {
+  // Without this, the same claim on `run` takes a long search.
+  claim if succeeds {
+    spares_others(:clerk(command), (old state).counter_of(clerk), old state, state)
+  }
+
   match command {
     :sign_in(id, offered) => {
       state.sign_in(clerk, id, offered)
