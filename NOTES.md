@@ -11,22 +11,31 @@ None.
    that's after midnight. Only an accepted `NEWDAY` may begin a new day before one.
 5. A clerk is never told that nobody is waiting while someone whom they can serve is.
 6. Nobody loses their number or their place because a connection drops or the server restarts.
-7. Only the office's staff can see or change the queue, and only a counter's own clerk can recall,
-   serve or defer its party.
+7. Only the office's staff can see or change the queue, only reception can see or edit the book,
+   and only a counter's own clerk can recall, serve or defer its party.
 8. A party's members don't change, and nor does its deadline while it's away.
 9. During a day, a party only goes by `DONE` or `LEAVE`, and no number is given twice.
-10. While the machine's date is behind the queue's, nothing in the office changes except by an
-    accepted `NEWDAY`.
+10. While the machine's date is behind the queue's, nothing in the office or the book changes except
+    by an accepted `NEWDAY`.
 11. `NEWDAY` never empties an office whose date is the machine's.
 12. No token under 16 bytes ever lets anyone in.
 13. A deferred party's deadline isn't before its appointment, if that falls by the day's end.
+14. A booking never has two parties in the office and is never served twice, and `here N` always
+    names its own party.
+15. A booking keeps its date, time and members, and only goes by `CANCEL` or to make room once its
+    date is past. Midnight and `NEWDAY` remove none.
+16. A booking that hasn't checked in never changes whom `CALL` gives.
 
 ## Other rules
 - The office is never open at midnight. So it's emptied then even of a party that's being served,
   and `WAIT` doesn't allow for that.
 - No walk-in passes a due appointment, however long it has waited.
-- The appointment book is kept outside the server. So no counter is kept idle for an appointment
-  that hasn't come in, and estimates don't allow for one.
+- No counter is kept idle for a booking that hasn't come in, but estimates allow for each of today's
+  that's `expected`.
+- A booked time may have seconds, as `APPOINTMENT`'s may. They count for its order and its grace
+  period, but aren't listed, so a `BOOK` that only differs in them gets `OK` and changes nothing.
+- A booking counts toward its date's 500 whatever its state. Once it has gone from the book, its REF
+  can be booked again.
 - Parties with the same priority, such as two appointments for one time, go in order of their numbers.
 - A party that's exactly at the end of a grace period is in time.
 - A party may be deferred any number of times, and has a new deadline each time.
