@@ -1,4 +1,5 @@
 // Tells reception where parties stand, and why.
+import ./bookings { Booking, Reference }
 import ./office { Office }
 import ./parties { Number, Party }
 import ./queue { Band, Entry }
@@ -22,6 +23,11 @@ fn status_words(party: Party, office: Office, now: Moment) -> Text {
     :serving(counter, _) => "serving {counter}"
     :away(_, deadline) => "away {office.clock_text(deadline)}"
   }
+}
+
+pub fn booking_line(reference: Reference, booking: Booking, office: Office, now: Moment) -> Text {
+  standing = booking.standing(office, now)
+  "{reference} {booking.clock_text()} {standing.name} {members_text(booking.members)}"
 }
 
 // Returns sentences that reception can read out.

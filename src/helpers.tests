@@ -33,6 +33,18 @@ pub data TestOffice {
   now: Moment = Moment.epoch() + 9h,
 }
 
+// Returns an empty office, at 09:00 on this date.
+pub fn TestOffice.on(date: Str) -> TestOffice {
+  var office = TestOffice {}
+  office.set_date(date)
+  office
+}
+
+// Leaves the time of day as it is.
+pub fn TestOffice.set_date(edit self, date: Str) {
+  @now += 24h * time.days_between(time.date(@now), time.Date.parse(date) else panic("not a date"))
+}
+
 pub fn TestOffice.set_time(edit self, time_of_day: Str) {
   @now = time.date(@now).at(time.TimeOfDay.parse(time_of_day) else panic("not a time"))
 }
@@ -59,6 +71,13 @@ fn TestOffice.send(edit self, role: Role, name: Str, line: Str) -> Text {
 
   @state = draft
   reply
+}
+
+// Has reception send each request, and checks its reply. A listing's lines are joined by " / ".
+pub fn TestOffice.expect_replies(edit self, exchanges: [(Str, Str)]) {
+  for (line, reply) in exchanges {
+    expect (line, @reception(line).replace("\n", " / ")) == (line, reply)
+  }
 }
 
 // Has reception send each request at its time of day.

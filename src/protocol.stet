@@ -1,5 +1,6 @@
 // Parses a line into a request. README.md lists the commands.
 import time
+import ./bookings { Booking, Reference }
 import ./counters { CounterId }
 import ./parties { Deferral, Number }
 import ./rejection { Rejection }
@@ -24,8 +25,9 @@ pub type ReceptionCommand =
   | come_back(Number)
   | leave(Number)
   | close(CounterId)
+  | book(Reference, Booking)
 
-pub type Query = list | explain(Number) | estimate(Number)
+pub type Query = list | explain(Number) | estimate(Number) | bookings(time.Date?)
 
 // Reads a connection's first line, and returns the role and the token.
 pub fn parse_auth(line: [u8]) -> (Role, Text) {
@@ -56,6 +58,8 @@ fn parse_request(line: [u8]) -> Request {
     ["QUEUE"] => :query(:list)
     ["WHY", number] => :query(:explain(parse_number(number)))
     ["WAIT", number] => :query(:estimate(parse_number(number)))
+    ["BOOKINGS"] => :query(:bookings(none))
+    ["BOOKINGS", date] => :query(:bookings(parse_date(date)))
     else => :command(parse_command(words))
   }
 }
@@ -76,6 +80,8 @@ fn parse_command(words: [Str]) -> Command {
     ["RETURN", number] => :reception(:come_back(parse_number(number)))
     ["LEAVE", number] => :reception(:leave(parse_number(number)))
     ["CLOSE", counter] => :reception(:close(parse_counter(counter)))
+    ["BOOK", reference, date, booked, ..] =>
+      :reception(:book(parse_reference(reference), parse_booking(date, booked, words[4..])))
     ["NEWDAY", date] => :new_day(parse_date(date))
     [word, ..] if is_command(word) => fail Rejection.args
     else => fail Rejection.unknown
@@ -84,7 +90,8 @@ fn parse_command(words: [Str]) -> Command {
 
 fn is_command(word: Str) -> Bool {
   word is "SIGNIN" | "SIGNOUT" | "CALL" | "RECALL" | "SERVE" | "DONE" | "DEFER" | "WALKIN"
-    | "APPOINTMENT" | "RETURN" | "LEAVE" | "CLOSE" | "NEWDAY" | "QUEUE" | "WHY" | "WAIT"
+    | "APPOINTMENT" | "RETURN" | "LEAVE" | "CLOSE" | "NEWDAY" | "QUEUE" | "WHY" | "WAIT" | "BOOK"
+    | "BOOKINGS"
 }
 
 fn parse_digits(word: Str) -> Int { word.parse_digits(10) else fail Rejection.args }
@@ -98,6 +105,12 @@ fn parse_counter(word: Str) -> CounterId {
 fn parse_time(word: Str) -> time.TimeOfDay { time.TimeOfDay.parse(word) else fail Rejection.args }
 
 fn parse_date(word: Str) -> time.Date { time.Date.parse(word) else fail Rejection.args }
+
+fn parse_reference(word: Str) -> Reference { Reference.of(word) else fail Rejection.args }
+
+fn parse_booking(date: Str, booked: Str, members: [Str]) -> Booking {
+  Booking { date: parse_date(date), time: parse_time(booked), members: parse_members(members) }
+}
 
 fn parse_deferral(word: Str) -> Deferral { Deferral.from_name(word) else fail Rejection.args }
 

@@ -18,6 +18,8 @@ pub fn answer(saved: State, office: Office, query: Query, now: Moment) -> Text {
       wait = estimate.wait_for(state, number, office.policy, now)
       "OK {wait.round_up(1m) / 1m}"
     }
+    :bookings(date) => listing(saved.bookings_on(date else today)
+      .map(((reference, booking)) => { explain.booking_line(reference, booking, office, now) }))
   }
 }
 

@@ -24,6 +24,8 @@ pub type Rejection =
   | not_waiting   // The party is at a counter, or away.
   | no_counter    // No open counter can serve the party.
   | not_behind    // NEWDAY was sent, but the machine's date isn't behind the queue's.
+  | booked        // That reference is in the book, with another date, time or members.
+  | past          // The date to be booked is before today.
 
 // The machine's date is behind the queue's, and the request isn't a NEWDAY that confirms it. The
 // client gets "ERR date", and the log gets the dates.

@@ -2,6 +2,7 @@
 import time
 import server/saved_state
 import server/store
+import ./bookings { Booking, Reference }
 import ./change_rules
 import ./counters { Counter, CounterId }
 import ./parties { Deferral, Number, Party }
@@ -19,6 +20,14 @@ pub type State {
   pub readonly last_to_leave: Number? = none,  // This lets the rules tell leaving from being lost.
   pub readonly parties: store.Table<Number, Party> = store.Table(),
   pub readonly counters: store.Table<CounterId, Counter> = store.Table(),
+  pub readonly bookings: store.Table<Reference, Booking, store.InMemory, BookingIndexes> =
+    store.Table(),
+}
+
+pub data BookingIndexes { date: store.Index<time.Date> }
+
+pub BookingIndexes is store.Indexes<Reference, Booking> {
+  fn add_keys(edit self, _reference: Reference, booking: Booking) { @date.add(booking.date) }
 }
 
 pub State is store.Tables
@@ -250,6 +259,11 @@ pub fn State.counter_of(self, clerk: Str) -> CounterId? {
   id
 }
 
+// Returns a date's bookings in the book's order, which is by time and then by reference.
+pub fn State.bookings_on(self, date: time.Date) -> List<(Reference, Booking)> {
+  @bookings.all_with_key(it => it.date, date).to_list().sorted_by(((_, booking)) => booking.time)
+}
+
 // ## Counters
 
 // A clerk may sign in to their own counter again, to resume after a dropped connection or to change
@@ -407,4 +421,17 @@ pub fn State.leave(edit self, number: Number) {
   if @party(number).counter() is not none { fail Rejection.at_counter }
   @last_to_leave = number
   @parties.remove(number)
+}
+
+// ## The book
+
+// A booking that's sent again is accepted, and changes nothing.
+pub fn State.book(edit self, reference: Reference, booking: Booking) {
+  if @bookings.get(reference) is some(existing) {
+    if not existing.is_listed_like(booking) { fail Rejection.booked }
+    return
+  }
+
+  if booking.date < @day { fail Rejection.past }
+  @bookings.insert(reference, booking)
 }
