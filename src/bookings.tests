@@ -1,4 +1,5 @@
 import ./helpers { TestOffice }
+import ./services { Member }
 
 // Returns an office whose book has four appointments, at 09:00 on 2027-01-07.
 fn office_with_a_book() -> TestOffice {
@@ -83,4 +84,72 @@ test "a booking is missed once its late grace period or its date is over" {
   office.set_date(date)
   office.set_time(time_of_day)
   office.expect_replies([("BOOKINGS 2027-01-07", line)])
+}
+
+// Books 500 renewals at 10:00 on each of this many dates from today, as R00001 and so on. It edits
+// the state in place, since sending each request would copy all the edits so far.
+fn TestOffice.fill_dates(edit self, count: Int) {
+  ten = time.TimeOfDay { hour: 10, minute: 0, second: 0, ms: 0 }
+  for i in 0..500 * count {
+    date = time.date(@now + 24h * (i / 500))
+    booking = Booking { date, time: ten, members: [Member { needs: [:renewal] }] }
+    @state.book("R{(i + 1).zero_pad(5)}", booking)
+  }
+}
+
+test "a date has room for 500 bookings" {
+  var office = TestOffice.on("2027-01-07")
+  office.fill_dates(1)
+  office.expect_replies([
+    ("BOOK X 2027-01-07 11:00 lost", "ERR full"),
+    ("BOOK R00500 2027-01-07 10:00 renewal", "OK"),
+    ("BOOK R00500 2027-01-07 11:00 renewal", "ERR booked"),
+    ("BOOK X 2027-01-08 11:00 lost", "OK"),
+  ])
+  office.set_date("2027-01-08")
+  expect office.reception("BOOK Y 2027-01-07 11:00 lost") == "ERR past"
+}
+
+test "a full book only makes room by dropping its first booking, once that one's date is past" {
+  var office = TestOffice.on("2027-01-07")
+  office.fill_dates(40)
+  expect office.reception("BOOK X 2027-03-01 10:00 lost") == "ERR full"
+
+  office.set_date("2027-01-08")
+  expect office.reception("BOOK X 2027-01-09 10:00 lost") == "ERR full"
+  expect office.reception("BOOK R00001 2027-01-07 10:00 renewal") == "OK"
+  expect office.reception("BOOKINGS 2027-01-07")
+    .starts_with("OK 500\nR00001 10:00 missed renewal\n")
+  expect office.reception("BOOK X 2027-03-01 10:00 lost") == "OK"
+  expect office.reception("BOOKINGS 2027-01-07")
+    .starts_with("OK 499\nR00002 10:00 missed renewal\n")
+}
+
+test "the first booking is the first by date, then by time and then by reference" {
+  var office = TestOffice.on("2027-01-05")
+  for booking in [
+    "A 2027-01-06 08:00",
+    "B 2027-01-05 10:00",
+    "C2 2027-01-05 09:00",
+    "C10 2027-01-05 09:00",
+  ] {
+    expect office.reception("BOOK {booking} lost") == "OK"
+  }
+
+  office.set_date("2027-01-07")
+  office.fill_dates(39)
+  for i in 0..496 {
+    expect office.reception("BOOK S{i} 2027-03-01 10:00 lost") == "OK"
+  }
+
+  office.expect_replies([
+    ("BOOK W 2027-03-02 10:00 lost", "OK"),
+    ("BOOKINGS 2027-01-05", "OK 2 / C2 09:00 missed lost / B 10:00 missed lost"),
+    ("BOOK X 2027-03-02 10:00 lost", "OK"),
+    ("BOOKINGS 2027-01-05", "OK 1 / B 10:00 missed lost"),
+    ("BOOK Y 2027-03-02 10:00 lost", "OK"),
+    ("BOOKINGS 2027-01-06", "OK 1 / A 08:00 missed lost"),
+    ("BOOK Z 2027-03-02 10:00 lost", "OK"),
+    ("BOOK A 2027-03-02 10:00 lost", "ERR full"),
+  ])
 }

@@ -9,7 +9,7 @@ pub type Rejection =
   | unknown       // There's no such command.
   | args          // It has the wrong number of arguments, or one is malformed.
   | service       // There's no such service.
-  | full          // The waiting room is full.
+  | full          // The waiting room is full, or the book is, or that date in it.
   | taken         // Another clerk is signed in to that counter.
   | signed_in     // The clerk is signed in to another counter.
   | closed        // The clerk isn't signed in, or nobody is signed in to that counter.

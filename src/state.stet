@@ -12,6 +12,8 @@ import ./rejection { Rejection, WrongDate }
 import ./services { Members, Service }
 
 pub const max_parties = 1_000
+pub const max_bookings = 20_000
+pub const max_bookings_per_date = 500
 
 pub type State {
   pub readonly day: time.Date = time.Date { year: 1970, month: 1, day: 1 },
@@ -433,5 +435,18 @@ pub fn State.book(edit self, reference: Reference, booking: Booking) {
   }
 
   if booking.date < @day { fail Rejection.past }
+  if @bookings.count_by(it => it.date, booking.date) >= max_bookings_per_date {
+    fail Rejection.full
+  }
+
+  if @bookings.size() >= max_bookings { @drop_first_booking() }
   @bookings.insert(reference, booking)
+}
+
+// Makes room in a full book, unless its first booking's date isn't past yet.
+fn State.drop_first_booking(edit self) {
+  [earliest] = @bookings.all_by(it => it.date).limit(1).values() else panic("the book is full")
+  if earliest.date >= @day { fail Rejection.full }
+  (reference, _) = @bookings_on(earliest.date)[0]
+  @bookings.remove(reference)
 }
