@@ -26,7 +26,7 @@ test "a date's bookings are listed by time and then by reference, and aren't in 
   ])
   expect office.clerk("ann", "SIGNIN 1 first+renewal+lost") == "OK free"
   expect office.clerk("ann", "CALL") == "OK none"
-  for line in ["BOOKINGS", "BOOK E5 2027-01-08 09:30 first"] {
+  for line in ["BOOKINGS", "BOOK E5 2027-01-08 09:30 first", "ARRIVE B2"] {
     expect office.clerk("ann", line) == "ERR forbidden"
   }
 }
@@ -84,6 +84,109 @@ test "a booking is missed once its late grace period or its date is over" {
   office.set_date(date)
   office.set_time(time_of_day)
   office.expect_replies([("BOOKINGS 2027-01-07", line)])
+}
+
+test "only a booking for today can arrive" {
+  var office = office_with_a_book()
+  office.expect_replies([
+    ("ARRIVE", "ERR args"),
+    ("ARRIVE b2", "ERR args"),
+    ("ARRIVE B2{" lost".repeat(21)}", "ERR args"),
+    ("ARRIVE E5 visa", "ERR service"),
+    ("ARRIVE E5", "ERR missing"),
+    ("ARRIVE D-4", "ERR not_today"),
+    ("QUEUE", "OK 0"),
+  ])
+}
+
+// Returns the same office once C3 has come late as party 1, and half of B2 early as party 2.
+fn office_with_arrivals() -> TestOffice {
+  var office = office_with_a_book()
+  office.expect_replies([("ARRIVE C3", "OK 1 late"), ("ARRIVE B2 renewal", "OK 2")])
+  office
+}
+
+test "a booking is checked in once, with those who came, and still lists those who were booked" {
+  var office = office_with_arrivals()
+  office.expect_replies([
+    ("ARRIVE C3", "OK 1 already"),
+    ("ARRIVE B2 first", "OK 2 already"),
+    ("BOOK B2 2027-01-07 09:30 renewal child", "OK"),
+    ("QUEUE", "OK 2 / 1 waiting walk_in lost / 2 waiting early renewal"),
+    ("APPOINTMENT 09:30 first", "OK 3"),
+    (
+      "BOOKINGS",
+      "OK 3 / C3 08:45 here 1 lost / B10 09:30 expected first / B2 09:30 here 2 renewal child",
+    ),
+  ])
+}
+
+test "a booking that has been served is used, but one that has left can arrive again" {
+  var office = office_with_arrivals()
+  for (line, reply) in [
+    ("SIGNIN 1 first+renewal+lost", "OK free"),
+    ("CALL", "OK 1 lost"),
+    ("SERVE 1", "OK"),
+    ("DONE 1", "OK"),
+    ("CALL", "OK 2 renewal"),
+    ("DEFER 2 photo", "OK 09:40"),
+  ] {
+    expect office.clerk("ann", line) == reply
+  }
+
+  office.expect_replies([
+    ("BOOK C3 2027-01-07 08:45 lost", "OK"),
+    ("ARRIVE C3", "ERR used"),
+    ("ARRIVE B2", "OK 2 already"),
+    ("QUEUE", "OK 1 / 2 away 09:40 renewal"),
+    ("LEAVE 2", "OK"),
+    (
+      "BOOKINGS",
+      "OK 3 / C3 08:45 served lost / B10 09:30 expected first / B2 09:30 left renewal child",
+    ),
+    ("ARRIVE B2", "OK 3"),
+    ("QUEUE", "OK 1 / 3 waiting early renewal child"),
+  ])
+}
+
+test "a booking can't arrive in a full room, but one that's in it is still told its number" {
+  var office = office_with_arrivals()
+  for _ in 2..1_000 {
+    _ = office.state.check_in([Member { needs: [:lost] }], :walk_in(:no_appointment, office.now))
+  }
+
+  office.expect_replies([("ARRIVE B10", "ERR full"), ("ARRIVE B2", "OK 2 already")])
+  expect office.reception("BOOKINGS").contains("B10 09:30 expected first")
+}
+
+test "a wrong date removes no booking, and a number from before it isn't taken for a new party's" {
+  var office = TestOffice.on("2027-01-07")
+  office.expect_replies([
+    ("BOOK A 2027-01-07 09:00 renewal", "OK"),
+    ("BOOK B 2027-01-07 16:00 lost", "OK"),
+    ("BOOK C 2027-01-08 09:00 first", "OK"),
+    ("ARRIVE A", "OK 1"),
+  ])
+  office.set_date("2028-01-07")
+  expect office.reception("WALKIN lost") == "OK 1"
+
+  office.set_date("2027-01-07")
+  office.expect_replies([
+    ("BOOKINGS", "ERR date"),
+    ("BOOK A 2027-01-07 09:00 renewal", "ERR date"),
+    ("ARRIVE A", "ERR date"),
+    ("NEWDAY 2027-01-07", "OK"),
+    ("BOOKINGS", "OK 2 / A 09:00 left renewal / B 16:00 expected lost"),
+    ("WALKIN child", "OK 1"),
+    ("ARRIVE A", "OK 2"),
+  ])
+
+  office.set_date("2027-01-08")
+  office.expect_replies([
+    ("BOOKINGS 2027-01-07", "OK 2 / A 09:00 left renewal / B 16:00 missed lost"),
+    ("ARRIVE B", "ERR not_today"),
+    ("ARRIVE C", "OK 1"),
+  ])
 }
 
 // Books 500 renewals at 10:00 on each of this many dates from today, as R00001 and so on. It edits

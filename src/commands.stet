@@ -1,12 +1,15 @@
 // Carries out the requests that change something, and words their replies. Nothing here waits or
 // uses a port.
+import time
+import ./bookings { Reference }
 import ./counters { Counter, CounterId }
 import ./office { Office }
 import ./parties { Number, Party }
 import ./policy { Policy }
 import ./protocol { ClerkCommand, Command, ReceptionCommand }
+import ./queue
 import ./rejection { Rejection, WrongDate }
-import ./services { members_text }
+import ./services { Members, members_text }
 import ./state { State, max_parties }
 
 // If this fails, discard the State.
@@ -40,7 +43,7 @@ pub fn run(edit state: State, office: Office, caller: Str, command: Command, now
   claim if succeeds and not is_same_day {
     every number: Number {
       if state.parties.row(number) is not none {
-        command is :reception(:check_in(_, _)) and number == Number(1)
+        command is :reception(:check_in(_, _) | :arrive(_, _)) and number == Number(1)
       }
     }
   }
@@ -172,7 +175,7 @@ spec fn may_change(
   is_callers = own is not none and was.counter() == own
   match command {
     :clerk(:sign_in(_, _) | :sign_out) | :reception(:check_in(_, _)) | :new_day(_) => false
-    :reception(:book(_, _)) => false
+    :reception(:book(_, _) | :arrive(_, _)) => false
     :clerk(:call) => was.status is :waiting and own is not none and party?.counter() == own
     :clerk(:recall(named) | :serve(named) | :defer(named, _)) =>
       named == number and is_callers and party is not none
@@ -283,12 +286,7 @@ fn run_for_reception(
   now: Moment,
 ) -> Text {
   match command {
-    :check_in(booked, members) => {
-      appointment = booked.map(time_of_day => office.today_at(time_of_day, now))
-      priority = office.policy.priority_on_arrival(appointment, now)
-      number = state.check_in(members, priority)
-      if priority is :walk_in(:missed_appointment, _) { "OK {number} late" } else { "OK {number}" }
-    }
+    :check_in(booked, members) => check_in(edit state, office, booked, members, none, now)
     :come_back(number) => if state.come_back(number, now) { "OK kept" } else { "OK late" }
     :leave(number) => {
       state.leave(number)
@@ -302,5 +300,34 @@ fn run_for_reception(
       state.book(reference, booking)
       "OK"
     }
+    :arrive(reference, came) => arrive(edit state, office, reference, came, now)
   }
+}
+
+fn check_in(
+  edit state: State,
+  office: Office,
+  booked: time.TimeOfDay?,
+  members: Members,
+  reference: Reference?,
+  now: Moment,
+) -> Text {
+  appointment = booked.map(time_of_day => office.today_at(time_of_day, now))
+  priority = office.policy.priority_on_arrival(appointment, now)
+  number = state.check_in(members, priority, reference)
+  if priority is :walk_in(:missed_appointment, _) { "OK {number} late" } else { "OK {number}" }
+}
+
+fn arrive(
+  edit state: State,
+  office: Office,
+  reference: Reference,
+  came: Members?,
+  now: Moment,
+) -> Text {
+  booking = state.booking(reference)
+  if booking.date != state.day { fail Rejection.not_today }
+  if queue.party_with(reference, state.entries()) is some(number) { return "OK {number} already" }
+  if booking.progress is :served { fail Rejection.used }
+  check_in(edit state, office, booking.time, came else booking.members, reference, now)
 }

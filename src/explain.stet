@@ -1,5 +1,5 @@
 // Tells reception where parties stand, and why.
-import ./bookings { Booking, Reference }
+import ./bookings { Booking, Reference, Standing }
 import ./office { Office }
 import ./parties { Number, Party }
 import ./queue { Band, Entry }
@@ -25,9 +25,23 @@ fn status_words(party: Party, office: Office, now: Moment) -> Text {
   }
 }
 
-pub fn booking_line(reference: Reference, booking: Booking, office: Office, now: Moment) -> Text {
-  standing = booking.standing(office, now)
-  "{reference} {booking.clock_text()} {standing.name} {members_text(booking.members)}"
+// Returns a line for each of these bookings. `state` says who is in the office.
+pub fn book(page: [(Reference, Booking)], state: State, office: Office, now: Moment) -> List<Text> {
+  entries = state.entries()
+  page.map(((reference, booking)) => {
+    standing = booking.standing(queue.party_with(reference, entries), office, now)
+    "{reference} {booking.clock_text()} {standing_words(standing)} {members_text(booking.members)}"
+  })
+}
+
+fn standing_words(standing: Standing) -> Text {
+  match standing {
+    :expected => "expected"
+    :missed => "missed"
+    :here(number) => "here {number}"
+    :served => "served"
+    :left => "left"
+  }
 }
 
 // Returns sentences that reception can read out.

@@ -1,4 +1,5 @@
 // A party is one person, or a family that's served together under one number.
+import ./bookings { Reference }
 import ./counters { CounterId }
 import ./policy { Priority }
 import ./rejection { Rejection }
@@ -15,7 +16,12 @@ pub type Status =
   | serving(counter: CounterId, since: Moment)
   | away(reason: Deferral, deadline: Moment)
 
-pub data Party { members: Members, priority: Priority, status: Status = :waiting }
+pub data Party {
+  members: Members,
+  priority: Priority,
+  status: Status = :waiting,
+  booking: Reference? = none,  // This is only set by ARRIVE.
+}
 
 pub fn Party.is_family(self) -> Bool { @members.size > 1 }
 

@@ -26,6 +26,7 @@ pub type ReceptionCommand =
   | leave(Number)
   | close(CounterId)
   | book(Reference, Booking)
+  | arrive(Reference, came: Members?)
 
 pub type Query = list | explain(Number) | estimate(Number) | bookings(time.Date?)
 
@@ -82,6 +83,9 @@ fn parse_command(words: [Str]) -> Command {
     ["CLOSE", counter] => :reception(:close(parse_counter(counter)))
     ["BOOK", reference, date, booked, ..] =>
       :reception(:book(parse_reference(reference), parse_booking(date, booked, words[4..])))
+    ["ARRIVE", reference] => :reception(:arrive(parse_reference(reference), none))
+    ["ARRIVE", reference, ..] =>
+      :reception(:arrive(parse_reference(reference), parse_members(words[2..])))
     ["NEWDAY", date] => :new_day(parse_date(date))
     [word, ..] if is_command(word) => fail Rejection.args
     else => fail Rejection.unknown
@@ -91,7 +95,7 @@ fn parse_command(words: [Str]) -> Command {
 fn is_command(word: Str) -> Bool {
   word is "SIGNIN" | "SIGNOUT" | "CALL" | "RECALL" | "SERVE" | "DONE" | "DEFER" | "WALKIN"
     | "APPOINTMENT" | "RETURN" | "LEAVE" | "CLOSE" | "NEWDAY" | "QUEUE" | "WHY" | "WAIT" | "BOOK"
-    | "BOOKINGS"
+    | "BOOKINGS" | "ARRIVE"
 }
 
 fn parse_digits(word: Str) -> Int { word.parse_digits(10) else fail Rejection.args }

@@ -9,7 +9,8 @@ pub fn answer(saved: State, office: Office, query: Query, now: Moment) -> Text {
   today = office.date(now)
   if query is not :list { saved.check_date(today) }
 
-  // Until the day's first command, what's saved is an earlier day's.
+  // Until the day's first command, the office that's saved is an earlier day's. Only its book still
+  // counts.
   state = if saved.is_stale(today) { State.new() } else { saved }
   match query {
     :list => listing(explain.everyone(state, office, now))
@@ -18,8 +19,7 @@ pub fn answer(saved: State, office: Office, query: Query, now: Moment) -> Text {
       wait = estimate.wait_for(state, number, office.policy, now)
       "OK {wait.round_up(1m) / 1m}"
     }
-    :bookings(date) => listing(saved.bookings_on(date else today)
-      .map(((reference, booking)) => { explain.booking_line(reference, booking, office, now) }))
+    :bookings(date) => listing(explain.book(saved.bookings_on(date else today), state, office, now))
   }
 }
 

@@ -1,9 +1,16 @@
 // The order of the queue, and whom a counter calls next.
+import ./bookings { Reference }
 import ./counters { Counter }
 import ./parties { Number, Party }
 import ./policy { Policy }
 
 pub type Entry = (Number, Party)
+
+// Returns the party that checked in with this booking.
+pub fn party_with(reference: Reference, entries: [Entry]) -> Number? {
+  (number, _) = try entries.first_where(((_, party)) => party.booking == reference)
+  number
+}
 
 // Every party in one band goes before every party in the next.
 pub type Band =

@@ -14,7 +14,7 @@ pub type Rejection =
   | signed_in     // The clerk is signed in to another counter.
   | closed        // The clerk isn't signed in, or nobody is signed in to that counter.
   | busy          // The counter has a party.
-  | missing       // No party in the office has that number.
+  | missing       // No party in the office has that number, or no booking has that reference.
   | not_yours     // The party isn't at this clerk's counter.
   | serving       // The party is already being served.
   | not_serving   // The party has been called, but isn't being served yet.
@@ -26,6 +26,8 @@ pub type Rejection =
   | not_behind    // NEWDAY was sent, but the machine's date isn't behind the queue's.
   | booked        // That reference is in the book, with another date, time or members.
   | past          // The date to be booked is before today.
+  | not_today     // The booking is for another date.
+  | used          // The booking's party has been served.
 
 // The machine's date is behind the queue's, and the request isn't a NEWDAY that confirms it. The
 // client gets "ERR date", and the log gets the dates.

@@ -261,6 +261,10 @@ pub fn State.counter_of(self, clerk: Str) -> CounterId? {
   id
 }
 
+pub fn State.booking(self, reference: Reference) -> Booking {
+  @bookings.get(reference) else fail Rejection.missing
+}
+
 // Returns a date's bookings in the book's order, which is by time and then by reference.
 pub fn State.bookings_on(self, date: time.Date) -> List<(Reference, Booking)> {
   @bookings.all_with_key(it => it.date, date).to_list().sorted_by(((_, booking)) => booking.time)
@@ -355,7 +359,13 @@ pub fn State.serve(edit self, id: CounterId, number: Number, now: Moment) {
 }
 
 pub fn State.finish(edit self, id: CounterId, number: Number) {
-  if @own_party(id, number).status is not :serving(_, _) { fail Rejection.not_serving }
+  party = @own_party(id, number)
+  if party.status is not :serving(_, _) { fail Rejection.not_serving }
+  if party.booking is some(reference) {
+    booking = @bookings.get(reference) else panic("a booking stays while its party is here")
+    @bookings.put(reference, Booking { ..booking, progress: :served })
+  }
+
   @parties.remove(number)
 }
 
@@ -395,11 +405,20 @@ fn State.own_party(self, id: CounterId, number: Number) -> Party {
 // ## At reception
 
 // Adds a party to the waiting room, and returns its number.
-pub fn State.check_in(edit self, members: Members, priority: Priority) -> Number {
+pub fn State.check_in(
+  edit self,
+  members: Members,
+  priority: Priority,
+  booking: Reference? = none,
+) -> Number {
   if @parties.size() >= max_parties { fail Rejection.full }
+  if booking is some(reference) {
+    @bookings.put(reference, Booking { ..@booking(reference), progress: :checked_in })
+  }
+
   @last_number += 1
   number = Number(@last_number)
-  @parties.insert(number, Party { members, priority })
+  @parties.insert(number, Party { members, priority, booking })
   number
 }
 
