@@ -26,7 +26,7 @@ test "a date's bookings are listed by time and then by reference, and aren't in 
   ])
   expect office.clerk("ann", "SIGNIN 1 first+renewal+lost") == "OK free"
   expect office.clerk("ann", "CALL") == "OK none"
-  for line in ["BOOKINGS", "BOOK E5 2027-01-08 09:30 first", "ARRIVE B2"] {
+  for line in ["BOOKINGS", "BOOK E5 2027-01-08 09:30 first", "ARRIVE B2", "CANCEL B2"] {
     expect office.clerk("ann", line) == "ERR forbidden"
   }
 }
@@ -111,6 +111,7 @@ test "a booking is checked in once, with those who came, and still lists those w
   office.expect_replies([
     ("ARRIVE C3", "OK 1 already"),
     ("ARRIVE B2 first", "OK 2 already"),
+    ("CANCEL B2", "ERR used"),
     ("BOOK B2 2027-01-07 09:30 renewal child", "OK"),
     ("QUEUE", "OK 2 / 1 waiting walk_in lost / 2 waiting early renewal"),
     ("APPOINTMENT 09:30 first", "OK 3"),
@@ -137,7 +138,9 @@ test "a booking that has been served is used, but one that has left can arrive a
   office.expect_replies([
     ("BOOK C3 2027-01-07 08:45 lost", "OK"),
     ("ARRIVE C3", "ERR used"),
+    ("CANCEL C3", "ERR used"),
     ("ARRIVE B2", "OK 2 already"),
+    ("CANCEL B2", "ERR used"),
     ("QUEUE", "OK 1 / 2 away 09:40 renewal"),
     ("LEAVE 2", "OK"),
     (
@@ -146,6 +149,31 @@ test "a booking that has been served is used, but one that has left can arrive a
     ),
     ("ARRIVE B2", "OK 3"),
     ("QUEUE", "OK 1 / 3 waiting early renewal child"),
+  ])
+}
+
+test "a booking that's canceled is gone, and its reference can be booked again" {
+  var office = office_with_a_book()
+  office.expect_replies([
+    ("CANCEL", "ERR args"),
+    ("CANCEL d-4", "ERR args"),
+    ("CANCEL D-4 B2", "ERR args"),
+    ("CANCEL E5", "ERR missing"),
+    ("CANCEL D-4", "OK"),
+    ("CANCEL D-4", "ERR missing"),
+    ("BOOK D-4 2027-01-11 10:00 urgent", "OK"),
+    ("BOOKINGS 2027-01-08", "OK 0"),
+    ("BOOKINGS 2027-01-11", "OK 1 / D-4 10:00 expected urgent"),
+  ])
+}
+
+test "a booking can be canceled once its party has left, or the office has been emptied" {
+  var office = office_with_arrivals()
+  office.expect_replies([("LEAVE 1", "OK"), ("CANCEL C3", "OK")])
+  office.set_date("2027-01-08")
+  office.expect_replies([
+    ("CANCEL B2", "OK"),
+    ("BOOKINGS 2027-01-07", "OK 1 / B10 09:30 missed first"),
   ])
 }
 
@@ -175,6 +203,7 @@ test "a wrong date removes no booking, and a number from before it isn't taken f
     ("BOOKINGS", "ERR date"),
     ("BOOK A 2027-01-07 09:00 renewal", "ERR date"),
     ("ARRIVE A", "ERR date"),
+    ("CANCEL B", "ERR date"),
     ("NEWDAY 2027-01-07", "OK"),
     ("BOOKINGS", "OK 2 / A 09:00 left renewal / B 16:00 expected lost"),
     ("WALKIN child", "OK 1"),
@@ -208,6 +237,8 @@ test "a date has room for 500 bookings" {
     ("BOOK R00500 2027-01-07 10:00 renewal", "OK"),
     ("BOOK R00500 2027-01-07 11:00 renewal", "ERR booked"),
     ("BOOK X 2027-01-08 11:00 lost", "OK"),
+    ("CANCEL R00500", "OK"),
+    ("BOOK R00500 2027-01-07 11:00 renewal", "OK"),
   ])
   office.set_date("2027-01-08")
   expect office.reception("BOOK Y 2027-01-07 11:00 lost") == "ERR past"

@@ -175,7 +175,7 @@ spec fn may_change(
   is_callers = own is not none and was.counter() == own
   match command {
     :clerk(:sign_in(_, _) | :sign_out) | :reception(:check_in(_, _)) | :new_day(_) => false
-    :reception(:book(_, _) | :arrive(_, _)) => false
+    :reception(:book(_, _) | :arrive(_, _) | :cancel(_)) => false
     :clerk(:call) => was.status is :waiting and own is not none and party?.counter() == own
     :clerk(:recall(named) | :serve(named) | :defer(named, _)) =>
       named == number and is_callers and party is not none
@@ -301,6 +301,10 @@ fn run_for_reception(
       "OK"
     }
     :arrive(reference, came) => arrive(edit state, office, reference, came, now)
+    :cancel(reference) => {
+      state.cancel(reference)
+      "OK"
+    }
   }
 }
 

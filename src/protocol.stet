@@ -27,6 +27,7 @@ pub type ReceptionCommand =
   | close(CounterId)
   | book(Reference, Booking)
   | arrive(Reference, came: Members?)
+  | cancel(Reference)
 
 pub type Query = list | explain(Number) | estimate(Number) | bookings(time.Date?)
 
@@ -86,6 +87,7 @@ fn parse_command(words: [Str]) -> Command {
     ["ARRIVE", reference] => :reception(:arrive(parse_reference(reference), none))
     ["ARRIVE", reference, ..] =>
       :reception(:arrive(parse_reference(reference), parse_members(words[2..])))
+    ["CANCEL", reference] => :reception(:cancel(parse_reference(reference)))
     ["NEWDAY", date] => :new_day(parse_date(date))
     [word, ..] if is_command(word) => fail Rejection.args
     else => fail Rejection.unknown
@@ -95,7 +97,7 @@ fn parse_command(words: [Str]) -> Command {
 fn is_command(word: Str) -> Bool {
   word is "SIGNIN" | "SIGNOUT" | "CALL" | "RECALL" | "SERVE" | "DONE" | "DEFER" | "WALKIN"
     | "APPOINTMENT" | "RETURN" | "LEAVE" | "CLOSE" | "NEWDAY" | "QUEUE" | "WHY" | "WAIT" | "BOOK"
-    | "BOOKINGS" | "ARRIVE"
+    | "BOOKINGS" | "ARRIVE" | "CANCEL"
 }
 
 fn parse_digits(word: Str) -> Int { word.parse_digits(10) else fail Rejection.args }

@@ -27,7 +27,7 @@ pub type Rejection =
   | booked        // That reference is in the book, with another date, time or members.
   | past          // The date to be booked is before today.
   | not_today     // The booking is for another date.
-  | used          // The booking's party has been served.
+  | used          // The booking's party has been served, or for CANCEL, is in the office.
 
 // The machine's date is behind the queue's, and the request isn't a NEWDAY that confirms it. The
 // client gets "ERR date", and the log gets the dates.

@@ -469,3 +469,9 @@ fn State.drop_first_booking(edit self) {
   (reference, _) = @bookings_on(earliest.date)[0]
   @bookings.remove(reference)
 }
+
+pub fn State.cancel(edit self, reference: Reference) {
+  if @booking(reference).progress is :served { fail Rejection.used }
+  if queue.party_with(reference, @entries()) is not none { fail Rejection.used }
+  @bookings.remove(reference)
+}
