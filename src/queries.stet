@@ -16,7 +16,7 @@ pub fn answer(saved: State, office: Office, query: Query, now: Moment) -> Text {
     :list => listing(explain.everyone(state, office, now))
     :explain(number) => listing(explain.position(state, number, office, now))
     :estimate(number) => {
-      wait = estimate.wait_for(state, number, office.policy, now)
+      wait = estimate.wait_for(state, number, office, now)
       "OK {wait.round_up(1m) / 1m}"
     }
     :bookings(date) => listing(explain.book(saved.bookings_on(date else today), state, office, now))
