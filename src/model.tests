@@ -26,6 +26,10 @@ data Ticket {
 
 data Desk { counter: Int, clerk: Text, offer: List<Text> }
 
+type Fate = not_come | here(number: Int) | served | left
+
+data Slot { reference: Text, day: Int, minute: Int, people: List<Person>, fate: Fate = :not_come }
+
 data Periods { early: Int, late: Int, away: Int, family: Int }
 
 data Model {
@@ -35,9 +39,12 @@ data Model {
   issued: Int = 0,
   tickets: List<Ticket> = [],
   desks: List<Desk> = [],
+  slots: List<Slot> = [],  // The book, which a random day never fills.
 }
 
 fn clock(minute: Int) -> Text { "{(minute / 60).zero_pad(2)}:{(minute % 60).zero_pad(2)}" }
+
+fn date_text(day: Int) -> Text { "{time.date(Moment.epoch() + 24h * day)}" }
 
 fn words(people: [Person]) -> Text { people.map(person => person.join("+")).join(" ") }
 
@@ -71,6 +78,28 @@ fn Model.waiting_in_order(self) -> List<Ticket> {
   booked.filter(ticket => ticket.minute - @minute <= @periods.early)
     + walk_ins
     + booked.filter(ticket => ticket.minute - @minute > @periods.early)
+}
+
+fn Model.slot_index(self, reference: Str) -> Int? {
+  @slots.find_where(slot => slot.reference == reference)
+}
+
+fn Model.slots_on(self, day: Int) -> List<Slot> {
+  @slots.filter(slot => slot.day == day).sorted_by(slot => (slot.minute, slot.reference[..]))
+}
+
+fn Model.remove_party(edit self, number: Int, fate: Fate) {
+  @tickets.retain(ticket => ticket.number != number)
+  for edit slot in @slots {
+    if slot.fate == :here(number) { slot.fate = fate }
+  }
+}
+
+// Returns the office once it has been emptied, to begin this day.
+fn Model.emptied(self, day: Int) -> Model {
+  slots =
+    @slots.map(slot => Slot { ..slot, fate: if slot.fate is :here(_) { :left } else { slot.fate } })
+  Model { periods: @periods, day, minute: @minute, slots }
 }
 
 // ## The commands, which each return the whole reply
@@ -153,7 +182,7 @@ fn Model.act(edit self, clerk: Str, action: Str, number: Int) -> Text {
       "OK"
     }
     ("DONE", _) => {
-      _ = @tickets.remove(index)
+      @remove_party(number, :served)
       "OK"
     }
     else => {
@@ -178,7 +207,36 @@ fn Model.come_back(edit self, number: Int) -> Text {
 fn Model.leave(edit self, number: Int) -> Text {
   index = @index_of(number) else return "ERR missing"
   if @tickets[index].place is not :waiting | :away(_, _) { return "ERR at_counter" }
-  _ = @tickets.remove(index)
+  @remove_party(number, :left)
+  "OK"
+}
+
+fn Model.book(edit self, slot: Slot) -> Text {
+  if @slot_index(slot.reference) is some(index) {
+    return if Slot { ..@slots[index], fate: :not_come } == slot { "OK" } else { "ERR booked" }
+  }
+
+  if slot.day < @day { return "ERR past" }
+  @slots.push(slot)
+  "OK"
+}
+
+// `came` is empty if reception doesn't say who came.
+fn Model.arrive(edit self, reference: Str, came: List<Person>) -> Text {
+  index = @slot_index(reference) else return "ERR missing"
+  slot = @slots[index]
+  if slot.day != @day { return "ERR not_today" }
+  if slot.fate is :here(number) { return "OK {number} already" }
+  if slot.fate is :served { return "ERR used" }
+  reply = @check_in(slot.minute, if came.is_empty() { slot.people } else { came })
+  @slots[index].fate = :here(@issued)
+  reply
+}
+
+fn Model.cancel(edit self, reference: Str) -> Text {
+  index = @slot_index(reference) else return "ERR missing"
+  if @slots[index].fate is :here(_) | :served { return "ERR used" }
+  _ = @slots.remove(index)
   "OK"
 }
 
@@ -209,6 +267,22 @@ fn Model.queue(self) -> Text {
   listing(at_counters + waiting + away)
 }
 
+fn Model.slot_state(self, slot: Slot) -> Text {
+  is_too_late = slot.day < @day or (slot.day == @day and @minute - slot.minute > @periods.late)
+  match slot.fate {
+    :not_come => if is_too_late { "missed" } else { "expected" }
+    :here(number) => "here {number}"
+    :served => "served"
+    :left => "left"
+  }
+}
+
+fn Model.bookings(self, day: Int) -> Text {
+  listing(@slots_on(day).map(slot => {
+    "{slot.reference} {clock(slot.minute)} {@slot_state(slot)} {words(slot.people)}"
+  }))
+}
+
 // Each service's minutes, from README.md.
 const service_minutes = [
   ("first", 15),
@@ -236,8 +310,15 @@ fn Model.wait(self, number: Int) -> Text {
     max(began + ticket.visit_minutes(), @minute + 1)
   })
 
+  expected = @slots_on(@day).filter(slot => @slot_state(slot) == "expected")
   var future = copy self
   loop {
+    for slot in expected {
+      if max(slot.minute, @minute) == future.minute {
+        _ = future.check_in(slot.minute, slot.people)
+      }
+    }
+
     for i, desk in desks {
       if future.minute < busy_until[i] { continue }
       order = future.waiting_in_order()
@@ -349,6 +430,40 @@ fn some_grace() -> Int {
   if Sim.below(8) == 0 { 12 * 60 } else { some_period() }
 }
 
+// Sends BOOK, ARRIVE or CANCEL to both, and returns the office's reply and the model's.
+fn book_step(edit office: TestOffice, edit model: Model, on_offer: [Text]) -> (Text, Text) {
+  unused: Text = "{sim.one_of(["B", "B-", "7"])}{Sim.below(12)}"
+  slot = Slot {
+    reference: unused,
+    day: model.day + sim.one_of([0, 0, 0, 0, 0, 1, -1]),
+    minute: some_appointment(model.minute),
+    people: some_people(on_offer),
+  }
+
+  known = sim.one_of(model.slots + [slot])
+  match Sim.below(10) {
+    0..=4 => {
+      sent = sim.one_of([
+        slot,
+        slot,
+        slot,
+        Slot { ..known, fate: :not_come },
+        Slot { ..slot, reference: known.reference },
+      ])
+      line = "BOOK {sent.reference} {date_text(sent.day)} {clock(sent.minute)} {words(sent.people)}"
+      (office.reception(line), model.book(sent))
+    }
+    5..=8 => {
+      came: List<Person> = if Sim.below(3) == 0 { slot.people } else { [] }
+      (
+        office.reception("ARRIVE {known.reference} {words(came)}"),
+        model.arrive(known.reference, came),
+      )
+    }
+    else => (office.reception("CANCEL {known.reference}"), model.cancel(known.reference))
+  }
+}
+
 // Takes one random step in both, and returns the office's reply and the model's.
 fn step(edit office: TestOffice, edit model: Model, on_offer: [Text]) -> (Text, Text) {
   clerk = sim.one_of(["ann", "bob", "cy"])
@@ -402,30 +517,38 @@ fn step(edit office: TestOffice, edit model: Model, on_offer: [Text]) -> (Text, 
 
 // Returns the office as it is on the machine's date. If that's behind, so is its time.
 fn Model.on(self, today: Int) -> Model {
-  if today > @day {
-    return Model { periods: @periods, day: today, minute: @minute }
-  }
-
+  if today > @day { return @emptied(today) }
   Model { ..self, minute: @minute - 24 * 60 * (@day - today) }
 }
 
 fn Model.new_day(edit self, today: Int, given: Int) -> Text {
   if today >= @day { return "ERR not_behind" }
   if given != today { return "ERR date" }
-  self = Model { periods: @periods, day: today, minute: @minute }
+  self = @emptied(today)
   "OK"
 }
 
-// Does what `step` does, or sometimes sends NEWDAY, when the machine's date is `today`.
-fn step_on(today: Int, edit office: TestOffice, edit model: Model, offer: [Text]) -> (Text, Text) {
+// Does what `step` or `book_step` does, or sometimes sends NEWDAY, when the machine's date is
+// `today`.
+fn step_on(
+  today: Int,
+  uses_book: Bool,
+  edit office: TestOffice,
+  edit model: Model,
+  offer: [Text],
+) -> (Text, Text) {
   if Sim.below(12) == 0 {
     given = today + sim.one_of([0, 0, -1, 1])
-    date = time.date(Moment.epoch() + 24h * given)
-    return (office.reception("NEWDAY {date}"), model.new_day(today, given))
+    return (office.reception("NEWDAY {date_text(given)}"), model.new_day(today, given))
   }
 
   var draft = Model { ..model.on(today), minute: model.minute }
-  (reply, expected) = step(edit office, edit draft, offer)
+  (reply, expected) = if uses_book and Sim.below(3) == 0 {
+    book_step(edit office, edit draft, offer)
+  } else {
+    step(edit office, edit draft, offer)
+  }
+
   if today < model.day { return (reply, "ERR date") }
   if expected.starts_with("OK") { model = draft }
   (reply, expected)
@@ -433,8 +556,7 @@ fn step_on(today: Int, edit office: TestOffice, edit model: Model, offer: [Text]
 
 fn as_period(minutes: Int) -> Period { 1m * minutes }
 
-test "the office agrees with the model, in every reply" {
-  is_date_steady = each(true, false)
+fn compare_a_random_day(is_date_steady: Bool, uses_book: Bool) {
   simulate(() => {
     periods = Periods {
       early: some_period(),
@@ -462,7 +584,7 @@ test "the office agrees with the model, in every reply" {
       }
 
       office.now = Moment.epoch() + 24h * today + 1m * model.minute
-      (reply, expected) = step_on(today, edit office, edit model, on_offer)
+      (reply, expected) = step_on(today, uses_book, edit office, edit model, on_offer)
       expect reply == expected
       seen = model.on(today)
       expect office.reception("QUEUE") == seen.queue()
@@ -477,6 +599,51 @@ test "the office agrees with the model, in every reply" {
 
       expect office.reception("WHY {number}") == why
       expect office.reception("WAIT {number}") == wait
+
+      if not uses_book { continue }
+      day = today + sim.one_of([0, 0, 0, -1, 1])
+      page: Text = if today < model.day { "ERR date" } else { seen.bookings(day) }
+      expect office.reception("BOOKINGS {if day == today { "" } else { date_text(day) }}") == page
+    }
+  })
+}
+
+test "the office agrees with the model, in every reply" {
+  compare_a_random_day(each(true, false), uses_book: false)
+}
+
+test "the office agrees with the model when it keeps a book too" {
+  compare_a_random_day(each(true, false), uses_book: true)
+}
+
+// A random day seldom has a counter that's idle while others are busy, with bookings still to come.
+test "estimates agree with the model, when counters differ and many bookings are expected" {
+  simulate(() => {
+    on_offer: List<Text> = ["renewal", "collection", "first"]
+    var office = TestOffice {}
+    var model = Model { periods: Periods { early: 5, late: 10, away: 30, family: 10 } }
+    for counter in 1..=2 + Sim.below(3) {
+      desk = Desk { counter, clerk: "clerk-{counter}", offer: some_services(on_offer, 4) }
+      expect office.clerk(desk.clerk, "SIGNIN {counter} {desk.offer.join("+")}")
+        == model.sign_in(desk)
+    }
+
+    for i in 0..24 {
+      (minute, people) = (model.minute - 12 + Sim.below(60), [some_services(on_offer, 2)])
+      (line, expected): (Text, Text) = match Sim.below(6) {
+        0..=1 => ("WALKIN {words(people)}", model.check_in(none, people))
+        2 => ("APPOINTMENT {clock(minute)} {words(people)}", model.check_in(minute, people))
+        else => (
+          "BOOK B{i} {date_text(0)} {clock(minute)} {words(people)}",
+          model.book(Slot { reference: "B{i}", day: 0, minute, people }),
+        )
+      }
+
+      expect office.reception(line) == expected
+    }
+
+    for number in 1..=model.issued {
+      expect office.reception("WAIT {number}") == model.wait(number)
     }
   })
 }
