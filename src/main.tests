@@ -127,7 +127,18 @@ test "a stranger is told the same thing whoever is in the office, and a clerk ca
     connect_reception("desk")
     if is_anyone_there { expect send("desk", "WALKIN lost") == "OK 1" }
     connect_clerk("ann", "ann")
-    for line in ["QUEUE", "WHY 1", "WAIT 1", "RETURN 1", "LEAVE 1", "CLOSE 1"] {
+    for line in [
+      "QUEUE",
+      "WHY 1",
+      "WAIT 1",
+      "RETURN 1",
+      "LEAVE 1",
+      "CLOSE 1",
+      "BOOKINGS",
+      "BOOK A 2027-01-07 09:00 lost",
+      "ARRIVE A",
+      "CANCEL A",
+    ] {
       expect hangs_up("stranger's {line}", line, "ERR auth")
       expect send("ann", line) == "ERR forbidden"
     }
@@ -608,5 +619,165 @@ test "whatever fails, NEWDAY is saved whole or not at all" {
     outcome = (whereabouts("after"), send("after", "WALKIN lost"))
     was_dropped = outcome == ("2 serving, 3 waiting, 1 away", "ERR date")
     expect outcome == ("", "OK 1") or (was_dropped and reply != "OK")
+  })
+}
+
+// Leaves B2 and C3 booked for today, which is 2027-01-07.
+fn begin_with_a_book() {
+  set_date("2027-01-07")
+  connect_reception("desk")
+  expect send("desk", "BOOK B2 2027-01-07 09:30 renewal child") == "OK"
+  expect send("desk", "BOOK C3 2027-01-07 08:45 lost") == "OK"
+}
+
+// Returns today's BOOKINGS and then QUEUE, on one line and without their counts.
+fn book_and_queue(connection: Str) -> Text {
+  connect_reception(connection)
+  (book, queue) = (send(connection, "BOOKINGS"), send(connection, "QUEUE"))
+  "{book.lines()[1..].join(", ")} / {queue.lines()[1..].join(", ")}"
+}
+
+test "a refused request about the book leaves the connection open" {
+  with_server(() => {
+    begin_with_a_book()
+    for (line, reply) in [
+      ("BOOK B2 2027-01-06 09:30 first", "ERR booked"),
+      ("BOOK E5 2027-01-06 09:30 first", "ERR past"),
+      ("BOOK e5 2027-01-08 09:30 first", "ERR args"),
+      ("BOOKINGS today", "ERR args"),
+      ("ARRIVE", "ERR args"),
+      ("CANCEL", "ERR args"),
+      ("ARRIVE E5 visa", "ERR service"),
+      ("ARRIVE E5", "ERR missing"),
+      ("BOOK D-4 2027-01-08 09:00 urgent", "OK"),
+      ("ARRIVE D-4", "ERR not_today"),
+      ("CANCEL D-4", "OK"),
+    ] {
+      expect send("desk", line) == reply
+    }
+  })
+}
+
+test "the book and who is here survive a power failure" {
+  with_server(() => {
+    begin_with_a_book()
+    expect send("desk", "ARRIVE C3") == "OK 1 late"
+    expect send("desk", "ARRIVE B2 renewal") == "OK 2"
+
+    power_loss()
+    start([])
+    connect_reception("after")
+    expect send("after", "ARRIVE C3") == "OK 1 already"
+    expect send("after", "ARRIVE B2 first") == "OK 2 already"
+    expect send("after", "CANCEL B2") == "ERR used"
+    expect book_and_queue("last")
+      == "C3 08:45 here 1 lost, B2 09:30 here 2 renewal child / "
+        + "1 waiting walk_in lost, 2 waiting early renewal"
+  })
+}
+
+test "whatever fails, a booking that's sent to ARRIVE again is checked in just once" {
+  with_server(() => {
+    begin_with_a_book()
+    reply = simulate(() => send("desk", "ARRIVE B2 renewal"))
+    connect_reception("after")
+    again = send("after", "ARRIVE B2 renewal")
+    expect again == "OK 1 already" or (again == "OK 1" and reply != "OK 1")
+    expect book_and_queue("last")
+      == "C3 08:45 missed lost, B2 09:30 here 1 renewal child / 1 waiting early renewal"
+  })
+}
+
+test "whatever fails, a change to the book is saved whole or not at all" {
+  set_time_limit(120s)
+  (connection, line, if_saved) = each(
+    (
+      "desk",
+      "BOOK A 2027-01-07 08:00 first",
+      "A 08:00 missed first, C3 08:45 here 1 lost / 1 serving 1 lost",
+    ),
+    ("ann", "DONE 1", "C3 08:45 served lost / "),
+  )
+  with_server(() => {
+    begin_with_a_book()
+    connect_clerk("ann", "ann")
+    for request in ["CANCEL B2", "ARRIVE C3"] { expect send("desk", request).starts_with("OK") }
+    for request in ["SIGNIN 1 lost", "CALL", "SERVE 1"] {
+      expect send("ann", request).starts_with("OK")
+    }
+
+    reply = simulate(() => send(connection, line))
+    found = book_and_queue("after")
+    was_dropped = found == "C3 08:45 here 1 lost / 1 serving 1 lost"
+    expect found == if_saved or (was_dropped and reply != "OK")
+  })
+}
+
+test "a request that's sent again isn't confirmed until the first one is on disk" {
+  (line, reply, saved) = each(
+    ("ARRIVE B2", "OK 1 already", "B2 09:30 here 1 renewal child"),
+    ("BOOK A 2027-01-07 10:00 first", "OK", "A 10:00 expected first"),
+  )
+  with_server(() => {
+    begin_with_a_book()
+    connect_reception("other desk")
+    set_disk_fault(:slow(2s))
+    expect write_bytes("desk", "{line}\n", 100ms).bytes() == ""
+    expect send("other desk", line) == reply
+
+    power_loss()
+    set_disk_fault(:ok)
+    start([])
+    expect book_and_queue("after").contains(saved)
+  })
+}
+
+test "when two desks send requests about one booking at once, it's as if one came first" {
+  (lines, one_way, other_way) = each(
+    (
+      ["ARRIVE C3", "ARRIVE C3 first"],
+      "OK 1 late / OK 1 already / C3 08:45 here 1 lost / 1 waiting walk_in lost",
+      "OK 1 already / OK 1 late / C3 08:45 here 1 lost / 1 waiting walk_in first",
+    ),
+    (
+      ["ARRIVE C3", "CANCEL C3"],
+      "OK 1 late / ERR used / C3 08:45 here 1 lost / 1 waiting walk_in lost",
+      "ERR missing / OK /  / ",
+    ),
+    (
+      ["BOOK A 2027-01-07 08:00 first", "BOOK A 2027-01-07 08:10 first"],
+      "OK / ERR booked / A 08:00 missed first, C3 08:45 missed lost / ",
+      "ERR booked / OK / A 08:10 missed first, C3 08:45 missed lost / ",
+    ),
+  )
+  with_server(() => {
+    begin_with_a_book()
+    expect send("desk", "CANCEL B2") == "OK"
+    for i in 0..2 { connect_reception("desk-{i}") }
+    replies = simulate(only: [], () => tasks.map_index(2, i => send("desk-{i}", lines[i])))
+    outcome = "{replies.join(" / ")} / {book_and_queue("after")}"
+    expect outcome == one_way or outcome == other_way
+  })
+}
+
+test "a booking is for the office's date and time, and is listed as booked if the clocks skip it" {
+  with_server(() => {
+    set_date("2027-10-02")
+    move_clock(6h)  // It's now 01:00 on the 3rd in Sydney, whose clocks go from 02:00 to 03:00.
+    start(["TZ=AEST-10AEDT,M10.1.0,M4.1.0/3"])
+    connect_reception("desk")
+    connect_clerk("ann", "ann")
+    expect send("ann", "SIGNIN 1 urgent+collection") == "OK free"
+    for (line, reply) in [
+      ("BOOK A 2027-10-02 23:00 collection", "ERR past"),
+      ("BOOK A 2027-10-03 02:50 collection", "OK"),
+      ("BOOK B 2027-10-03 03:00 collection", "OK"),
+      ("BOOKINGS", "OK 2\nA 02:50 expected collection\nB 03:00 expected collection"),
+      ("WALKIN urgent urgent urgent urgent", "OK 1"),
+      ("WALKIN urgent", "OK 2"),
+      ("WAIT 2", "OK 83"),  // B comes within the 80 minutes, but A is read as 03:50.
+    ] {
+      expect send("desk", line) == reply
+    }
   })
 }
