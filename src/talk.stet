@@ -83,7 +83,7 @@ fn respond(office: Office, caller: Staff, line: [u8]) -> Text {
 
   match protocol.parse(line, caller.role) {
     :query(query) => {
-      // An estimate for a full room can take half a second, and clerks shouldn't wait for it.
+      // An estimate for a full room and book can take a second, and clerks shouldn't wait for it.
       (saved, now) = (database.state(), Clock.now())
       cores.compute(() => queries.answer(saved, office, query, now))
         else fail listener.EndReason.aborted

@@ -1,10 +1,11 @@
 #!/usr/bin/env python3
 """Takes the built server through its fullest day, on real sockets and with a kill in the middle.
-Then it opens more connections than the server has room for, and last it sets the date back on a
-full office.
+Then it opens more connections than the server has room for, and sets the date back on a full
+office. Last, it fills the book and works from it on the next day.
 
 The test runner sets PROGRAM and PORT.
 """
+import datetime
 import os
 import resource
 import socket
@@ -150,6 +151,61 @@ def begin_a_new_day():
     assert desk.listing("QUEUE") == ["1 waiting walk_in lost"]
 
 
+def date_after(days):
+    return datetime.date.fromisoformat(YESTERDAY) + datetime.timedelta(days)
+
+
+def reference(i):
+    return f"R{i:019}"
+
+
+def booked_time(i):
+    """Each date's 500 bookings are a minute apart, from 14:00."""
+    return f"{14 + i % 500 // 60}:{i % 500 % 60:02}"
+
+
+def booking_line(i, state):
+    return f"{reference(i)} {booked_time(i)} {state} {LARGEST_PARTY}"
+
+
+def fill_the_book():
+    def book(first):
+        desk = Client("reception", "rita")
+        return [
+            desk.send(f"BOOK {reference(i)} {date_after(i // 500)} {booked_time(i)} {LARGEST_PARTY}")
+            for i in range(first, 20_000, 100)
+        ]
+
+    assert together(book, range(100)) == ["OK"] * 20_000
+    assert Client("reception", "rita").send(f"BOOK X {date_after(40)} 10:00 lost") == "ERR full"
+
+
+def make_room_in_the_book():
+    desk = Client("reception", "rita")
+    assert desk.send(f"BOOK X {date_after(2)} 10:00 lost") == "ERR full"
+    assert desk.listing(f"BOOKINGS {YESTERDAY}") == [booking_line(i, "missed") for i in range(500)]
+    assert desk.send(f"BOOK X {date_after(40)} 10:00 lost") == "OK"
+    assert desk.listing(f"BOOKINGS {YESTERDAY}") == [booking_line(i, "missed") for i in range(1, 500)]
+
+
+def work_from_the_book():
+    fill_the_room()
+    for counter, name in enumerate(CLERKS, 1):
+        assert Client("clerk", name).send(f"SIGNIN {counter} {ALL_SERVICES}") == "OK free"
+
+    # The last party is called after 999 others and today's 500 bookings, 99 at a time.
+    desk = Client("reception", "rita")
+    assert desk.send("WAIT 1000") == f"OK {1499 // 99 * LARGEST_PARTY_MINUTES}"
+
+    todays = range(500, 1000)
+    for i in todays:
+        assert desk.send(f"LEAVE {i}") == "OK"
+        assert desk.send(f"ARRIVE {reference(i)}") == f"OK {i + 501}"
+    assert desk.listing("BOOKINGS") == [booking_line(i, f"here {i + 501}") for i in todays]
+    assert desk.send(f"CANCEL {reference(999)}") == "ERR used"
+    assert desk.send(f"CANCEL {reference(1000)}") == "OK"
+
+
 def main():
     server = start_server()
     try:
@@ -177,6 +233,13 @@ def main():
 
         server = start_server(zone=YESTERDAYS_ZONE)
         begin_a_new_day()
+        fill_the_book()
+        server.kill()
+        server.wait()
+
+        server = start_server()
+        make_room_in_the_book()
+        work_from_the_book()
     finally:
         server.kill()
 
