@@ -1,5 +1,7 @@
-// How one saved change may edit a party, for `State.rules`. These don't call the code that makes
-// the edits, so that a slip there isn't repeated here.
+// How one saved change may edit a party or a booking, for `State.rules`. These don't call the code
+// that makes the edits, so that a slip there isn't repeated here.
+import time
+import ./bookings { Booking }
 import ./counters { Counter }
 import ./parties { Party }
 
@@ -37,4 +39,11 @@ pub fn keeps_deadline(was: Party, party: Party, now: Moment) -> Bool {
 pub fn waits_for_appointment(party: Party, day_end: Moment) -> Bool {
   (:away(_, deadline), :appointment(time)) = (party.status, party.priority) else return true
   deadline >= min(time, day_end)
+}
+
+// `edited` is none if the booking has gone. The claims on `commands.run` say when else it may go.
+pub fn keeps_booking(was: Booking, edited: Booking?, today: time.Date) -> Bool {
+  booking = edited else return was.progress is not :served or was.date < today
+  is_backward = was.progress is :served or booking.progress is :booked
+  booking == was or (not is_backward and booking == Booking { ..was, progress: booking.progress })
 }

@@ -143,6 +143,9 @@ pub fn run(edit state: State, office: Office, caller: Str, command: Command, now
       }
   }
 
+  // A booking never has two parties in the office, or any once it has been served or removed.
+  claim if succeeds and before.matches_book() { state.matches_book() }
+
   date = office.date(now)
   if command is :new_day(true_date) { state.go_back_to(date, true_date) }
   state.move_to(date, office.day_end(date))
@@ -216,6 +219,8 @@ fn run_for_clerk(
     spares_others(:clerk(command), (old state).counter_of(clerk), old state, state)
   }
 
+  claim if succeeds and (old state).matches_book() { state.matches_book() }
+
   match command {
     :sign_in(id, offered) => {
       state.sign_in(clerk, id, offered)
@@ -285,6 +290,8 @@ fn run_for_reception(
   command: ReceptionCommand,
   now: Moment,
 ) -> Text {
+  claim if succeeds and (old state).matches_book() { state.matches_book() }
+
   match command {
     :check_in(booked, members) => check_in(edit state, office, booked, members, none, now)
     :come_back(number) => if state.come_back(number, now) { "OK kept" } else { "OK late" }
@@ -329,6 +336,8 @@ fn arrive(
   came: Members?,
   now: Moment,
 ) -> Text {
+  claim if succeeds and (old state).matches_book() { state.matches_book() }
+
   booking = state.booking(reference)
   if booking.date != state.day { fail Rejection.not_today }
   if queue.party_with(reference, state.entries()) is some(number) { return "OK {number} already" }

@@ -8,6 +8,12 @@ pub type Entry = (Number, Party)
 
 // Returns the party that checked in with this booking.
 pub fn party_with(reference: Reference, entries: [Entry]) -> Number? {
+  claim if result is some(found) {
+    any (number, party) in entries { number == found and party.booking == reference }
+  } else {
+    every (_, party) in entries { party.booking != reference }
+  }
+
   (number, _) = try entries.first_where(((_, party)) => party.booking == reference)
   number
 }

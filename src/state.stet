@@ -92,8 +92,28 @@ pub State is saved_state.Stored {
     )
     proved require kept_day
 
+    kept_bookings = tx.keeps_rule(
+      "a booking keeps its date, time and members, and stays served until its date is past",
+      after.bookings.all_changes(before.bookings, (_, old_booking, booking) => {
+        was = old_booking else return true
+        change_rules.keeps_booking(was, booking, after.day)
+      }),
+    )
+    proved require kept_bookings
+
+    kept_reference = tx.keeps_rule(
+      "a party keeps the booking that it checked in with, and can't be given one later",
+      every_edit(before, after, (was, party) => party.booking == was.booking),
+    )
+    proved require kept_reference
+
+    kept_served =
+      tx.keeps_rule("a party that has been served uses up its booking", marks_served(before, after))
+    proved require kept_served
+
     if not tx.skips_proof {
       proved require if before.is_valid() { after.is_valid() }
+      proved require if before.matches_book() { after.matches_book() }
     }
   }
 }
@@ -142,6 +162,14 @@ fn gives_new_numbers(before: State, after: State) -> Bool {
     and after.parties.all_changes(before.parties, (number, was, _) => {
       was is not none or before.last_number < Int(number) <= after.last_number
     })
+}
+
+fn marks_served(before: State, after: State) -> Bool {
+  after.day != before.day or after.parties.all_changes(before.parties, (_, was, party) => {
+    (some(gone), none) = (was, party) else return true
+    (:serving(_, _), some(reference)) = (gone.status, gone.booking) else return true
+    after.bookings.get(reference)?.progress is some(:served)
+  })
 }
 
 pub const database = saved_state.Database<State>.new()
@@ -202,7 +230,22 @@ spec fn State.is_valid(self) -> Bool {
   }
 }
 
-pub proof fn new_state_is_valid() { claim State {}.is_valid() }
+// A party's booking is in the book, is for today and hasn't been served, and no other party has it.
+pub spec fn State.matches_book(self) -> Bool {
+  opaque
+  every number: Number {
+    if @parties.row(number) is some(party) and party.booking is some(reference) {
+      @bookings.row(reference) is some(booking)
+        and booking.date == @day
+        and booking.progress is :checked_in
+        and every other: Number {
+          if other != number and @parties.row(other) is some(rival) { rival.booking != reference }
+        }
+    }
+  }
+}
+
+pub proof fn new_state_is_valid() { claim State {}.is_valid() and State {}.matches_book() }
 
 pub spec fn State.could_call(self, id: CounterId, number: Number) -> Bool {
   @parties.row(number) is some(party) and party.status is :waiting and @handles(id, party)
@@ -267,6 +310,10 @@ pub fn State.booking(self, reference: Reference) -> Booking {
 
 // Returns a date's bookings in the book's order, which is by time and then by reference.
 pub fn State.bookings_on(self, date: time.Date) -> List<(Reference, Booking)> {
+  claim every (reference, booking) in result {
+    @bookings.row(reference) == booking and booking.date == date
+  }
+
   @bookings.all_with_key(it => it.date, date).to_list().sorted_by(((_, booking)) => booking.time)
 }
 

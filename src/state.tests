@@ -1,5 +1,6 @@
 // These tests break each rule in `State.rules` on purpose, which the commands never do.
 
+import ./bookings { Progress }
 import ./parties { Status }
 import ./services { Member }
 
@@ -178,4 +179,62 @@ test "the date can only go back if nothing is left of the old day" {
       else => { state.last_number = 1 }
     }
   })
+}
+
+// Returns an office with no parties, whose book has just A, for today.
+fn office_with_booking(progress: Progress) -> State {
+  var state = State.new()
+  nine = time.TimeOfDay { hour: 9, minute: 0, second: 0, ms: 0 }
+  state.book("A", Booking {
+    date: state.day,
+    time: nine,
+    members: [Member { needs: [:lost] }],
+    progress,
+  })
+
+  state
+}
+
+fn may_edit_booking(progress: Progress, make_edit: fn(edit Booking)) -> Bool {
+  allows(office_with_booking(progress), booked, state => {
+    expect state.bookings.update("A", booking => make_edit(edit booking))
+  })
+}
+
+test "a booking's date, time and members can't change, even as it's checked in" {
+  expect not may_edit_booking(:booked, booking => {
+    booking.progress = each(Progress.booked, Progress.checked_in)
+    match each(0..3) {
+      0 => { booking.date = time.date(booked + 24h) }
+      1 => { booking.time = booking.time.plus(1ms) }
+      else => booking.members.push(Member { needs: [:lost] })
+    }
+  })
+}
+
+test "a booking can't go back a stage" {
+  (from, to) = (each(Progress.all), each(Progress.all))
+  expect may_edit_booking(from, booking => { booking.progress = to }) == (Int(to) >= Int(from))
+}
+
+test "a booking that has been served can't go until its date is past" {
+  before = office_with_booking(:served)
+  expect not allows(before, booked, state => state.bookings.remove("A"))
+  expect allows(before, booked + 24h, state => {
+    state.move_to(time.date(booked + 24h), state.day_end + 24h)
+    state.bookings.remove("A")
+  })
+}
+
+test "a party can't change its booking, or be served without using it up" {
+  var before = office_with_booking(:booked)
+  number = before.check_in([Member { needs: [:lost] }], :appointment(booked), "A")
+  expect before.parties.update(number, party => { party.status = :serving(1, booked) })
+  expect allows(before, booked, state => state.finish(1, number))
+  expect not allows(before, booked, state => state.parties.remove(number))
+  expect not allows(before, booked, state => {
+    expect state.parties.update(number, party => { party.booking = none })
+  })
+
+  expect not is_allowed(:waiting, booked, party => { party.booking = "A" })
 }
