@@ -1,13 +1,12 @@
 // Carries out the requests that change something, and words their replies. Nothing here waits or
 // uses a port.
 import time
-import ./bookings { Reference }
+import ./bookings { Booking, Reference }
 import ./counters { Counter, CounterId }
 import ./office { Office }
 import ./parties { Number, Party }
 import ./policy { Policy }
 import ./protocol { ClerkCommand, Command, ReceptionCommand }
-import ./queue
 import ./rejection { Rejection, WrongDate }
 import ./services { Members, members_text }
 import ./state { State, max_parties }
@@ -79,6 +78,7 @@ pub fn run(edit state: State, office: Office, caller: Str, command: Command, now
     succeeds
       and state.parties.row(Number(state.last_number)) is some(party)
       and party.members == members
+      and party.booking is none
       and party.status is :waiting
       and if booked is some(time_of_day)
           and now <= office.today_at(time_of_day, now) + office.policy.late_grace {
@@ -143,6 +143,22 @@ pub fn run(edit state: State, office: Office, caller: Str, command: Command, now
       }
   }
 
+  // A command leaves alone every booking that it isn't about. So midnight and NEWDAY remove none.
+  claim if succeeds { spares_bookings(command, before, state) }
+
+  // BOOK and CANCEL do what they confirm, and leave CALL with the same choice.
+  claim if succeeds and command is :reception(:book(reference, sent)) {
+    state.bookings.row(reference) == (before.bookings.row(reference) else sent)
+  }
+
+  claim if succeeds and command is :reception(:cancel(reference)) {
+    state.bookings.row(reference) is none
+  }
+
+  claim if is_same_day and command is :reception(:book(_, _) | :cancel(_)) {
+    identical(state.parties, before.parties) and identical(state.counters, before.counters)
+  }
+
   // A booking never has two parties in the office, or any once it has been served or removed.
   claim if succeeds and before.matches_book() { state.matches_book() }
 
@@ -204,6 +220,29 @@ spec fn may_change_counter(
     :clerk(:sign_out) => is_callers and counter is none
     :reception(:close(named)) => named == id and counter is none
     else => false
+  }
+}
+
+// Whether each booking that has changed is one that this command may change.
+spec fn spares_bookings(command: Command, before: State, after: State) -> Bool {
+  opaque
+  every reference: Reference {
+    match (before.bookings.row(reference), after.bookings.row(reference)) {
+      (none, none) => true
+      (none, some(_)) => command is :reception(:book(named, _)) and named == reference
+      (some(was), none) => command == :reception(:cancel(reference))
+        or (command is :reception(:book(named, _))
+          and before.bookings.row(named) is none
+          and before.bookings.size() >= 20_000
+          and was.date < after.day)
+      (some(was), some(booking)) => booking == was or match command {
+        :reception(:arrive(named, _)) => named == reference
+          and booking == Booking { ..was, progress: :checked_in }
+        :clerk(:finish(number)) => before.parties.row(number)?.booking == reference
+          and booking == Booking { ..was, progress: :served }
+        else => false
+      }
+    }
   }
 }
 
@@ -336,11 +375,37 @@ fn arrive(
   came: Members?,
   now: Moment,
 ) -> Text {
-  claim if succeeds and (old state).matches_book() { state.matches_book() }
+  spec before = old state
+  claim if succeeds and before.matches_book() { state.matches_book() }
+
+  // ARRIVE can be sent again. It changes nothing, and gives the number of the booking's own party.
+  claim if before.matches_book() and before.party_with(reference) is some(number) {
+    succeeds and result == "OK {number} already" and identical(state, before)
+  }
+
+  // Otherwise, while there's room, it checks in any of today's bookings that hasn't been served.
+  claim if before.bookings.row(reference) is some(booked)
+      and booked.date == before.day
+      and booked.progress is not :served
+      and before.parties.size() < max_parties
+      and before.party_with(reference) is none {
+    succeeds
+      and state.parties.row(Number(state.last_number)) is some(party)
+      and party.booking == reference
+      and party.members == (came else booked.members)
+      and party.status is :waiting
+      and if now <= office.today_at(booked.time, now) + office.policy.late_grace {
+        party.priority == :appointment(office.today_at(booked.time, now))
+          and result == "OK {Number(state.last_number)}"
+      } else {
+        party.priority == :walk_in(:missed_appointment, now)
+          and result == "OK {Number(state.last_number)} late"
+      }
+  }
 
   booking = state.booking(reference)
   if booking.date != state.day { fail Rejection.not_today }
-  if queue.party_with(reference, state.entries()) is some(number) { return "OK {number} already" }
+  if state.party_with(reference) is some(number) { return "OK {number} already" }
   if booking.progress is :served { fail Rejection.used }
   check_in(edit state, office, booking.time, came else booking.members, reference, now)
 }

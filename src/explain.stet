@@ -29,9 +29,29 @@ fn status_words(party: Party, office: Office, now: Moment) -> Text {
 pub fn book(page: [(Reference, Booking)], state: State, office: Office, now: Moment) -> List<Text> {
   entries = state.entries()
   page.map(((reference, booking)) => {
-    standing = booking.standing(queue.party_with(reference, entries), office, now)
+    standing = standing_among(entries, reference, booking, office, now)
     "{reference} {booking.clock_text()} {standing_words(standing)} {members_text(booking.members)}"
   })
+}
+
+fn standing_among(
+  entries: [Entry],
+  reference: Reference,
+  booking: Booking,
+  office: Office,
+  now: Moment,
+) -> Standing {
+  // "here N" names the booking's own party, and a booking whose party is here hasn't "left".
+  claim if result is :here(named) {
+    any (number, party) in entries { number == named and party.booking == reference }
+  }
+
+  claim if booking.progress is :checked_in
+      and any (_, party) in entries { party.booking == reference } {
+    result is :here(_)
+  }
+
+  booking.standing(queue.party_with(reference, entries), office, now)
 }
 
 fn standing_words(standing: Standing) -> Text {

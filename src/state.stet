@@ -308,6 +308,16 @@ pub fn State.booking(self, reference: Reference) -> Booking {
   @bookings.get(reference) else fail Rejection.missing
 }
 
+pub fn State.party_with(self, reference: Reference) -> Number? {
+  claim if result is some(number) {
+    @parties.row(number)?.booking == reference
+  } else {
+    every number: Number { @parties.row(number)?.booking != reference }
+  }
+
+  queue.party_with(reference, @entries())
+}
+
 // Returns a date's bookings in the book's order, which is by time and then by reference.
 pub fn State.bookings_on(self, date: time.Date) -> List<(Reference, Booking)> {
   claim every (reference, booking) in result {
@@ -519,6 +529,6 @@ fn State.drop_first_booking(edit self) {
 
 pub fn State.cancel(edit self, reference: Reference) {
   if @booking(reference).progress is :served { fail Rejection.used }
-  if queue.party_with(reference, @entries()) is not none { fail Rejection.used }
+  if @party_with(reference) is not none { fail Rejection.used }
   @bookings.remove(reference)
 }
