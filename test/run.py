@@ -164,6 +164,10 @@ def booked_time(i):
     return f"{14 + i % 500 // 60}:{i % 500 % 60:02}"
 
 
+def book_request(i):
+    return f"BOOK {reference(i)} {date_after(i // 500)} {booked_time(i)} {LARGEST_PARTY}"
+
+
 def booking_line(i, state):
     return f"{reference(i)} {booked_time(i)} {state} {LARGEST_PARTY}"
 
@@ -171,10 +175,7 @@ def booking_line(i, state):
 def fill_the_book():
     def book(first):
         desk = Client("reception", "rita")
-        return [
-            desk.send(f"BOOK {reference(i)} {date_after(i // 500)} {booked_time(i)} {LARGEST_PARTY}")
-            for i in range(first, 20_000, 100)
-        ]
+        return [desk.send(book_request(i)) for i in range(first, 20_000, 100)]
 
     assert together(book, range(100)) == ["OK"] * 20_000
     assert Client("reception", "rita").send(f"BOOK X {date_after(40)} 10:00 lost") == "ERR full"
@@ -183,9 +184,10 @@ def fill_the_book():
 def make_room_in_the_book():
     desk = Client("reception", "rita")
     assert desk.send(f"BOOK X {date_after(2)} 10:00 lost") == "ERR full"
-    assert desk.listing(f"BOOKINGS {YESTERDAY}") == [booking_line(i, "missed") for i in range(500)]
+    missed = [booking_line(i, "missed") for i in range(500)]
+    assert desk.listing(f"BOOKINGS {YESTERDAY}") == missed
     assert desk.send(f"BOOK X {date_after(40)} 10:00 lost") == "OK"
-    assert desk.listing(f"BOOKINGS {YESTERDAY}") == [booking_line(i, "missed") for i in range(1, 500)]
+    assert desk.listing(f"BOOKINGS {YESTERDAY}") == missed[1:]
 
 
 def work_from_the_book():
