@@ -2,7 +2,8 @@
 
 A TCP server that tells passport clerks whom to call next. Reception checks parties in, each clerk
 signs in with the services that their counter handles, and the server chooses among appointments,
-walk-ins, families and people who were sent away to fix their papers. The queue is saved on disk.
+walk-ins, families and people who were sent away to fix their papers. The queue and the appointment
+book are saved on disk.
 
 ## Running it
 
@@ -17,7 +18,7 @@ in the machine's zone, or the one in `TZ`.
 
 | Option | Default | |
 |-|-|-|
-| `--data` | `data` | The folder that holds the queue |
+| `--data` | `data` | The folder that holds the queue and the book |
 | `--early-grace` | `5m` | How long before its time an appointment passes the walk-ins |
 | `--late-grace` | `10m` | How late a party may be and still keep its appointment |
 | `--return-grace` | `30m` | How long a deferred party may be away and keep its priority |
@@ -66,6 +67,57 @@ from when it returns.
 At midnight the office is emptied, every counter is closed, and numbers start again from 1. So a
 deadline is 23:59 at the latest.
 
+## The appointment book
+Here is a booking, from `BOOK` to `served`, at 09:00 on 2027-01-07:
+
+    > BOOK B2 2027-01-07 09:30 renewal child
+    OK
+    > BOOKINGS
+    OK 1
+    B2 09:30 expected renewal child
+    > ARRIVE B2
+    OK 1
+    > BOOKINGS
+    OK 1
+    B2 09:30 here 1 renewal child
+                                              > SIGNIN 3 renewal+child
+                                              OK free
+                                              > CALL
+                                              OK 1 renewal child
+                                              > SERVE 1
+                                              OK
+                                              > DONE 1
+                                              OK
+    > BOOKINGS
+    OK 1
+    B2 09:30 served renewal child
+
+Each line of `BOOKINGS` is `REF HH:MM STATE MEMBERS`, by time and then by REF in byte order.
+
+| STATE | Means | `ARRIVE`, on its date | `CANCEL` |
+|-|-|-|-|
+| `expected` | It has never checked in | Checks it in | Removes it |
+| `missed` | The same, but its late grace period or its date is over | Checks it in, late | Removes it |
+| `here N` | Its party is in the office, even if deferred | `OK N already` | `ERR used` |
+| `served` | Its party went by `DONE` | `ERR used` | `ERR used` |
+| `left` | Its party went by `LEAVE`, or was there when the office was emptied | Checks it in again | Removes it |
+
+`ARRIVE` checks a party in as `APPOINTMENT` would, with the booked time and members. If others came,
+give their MEMBERS, and the booking still lists those who were booked. `APPOINTMENT` itself never
+touches the book. `CALL`, `QUEUE` and `WHY` only know of parties that have checked in.
+
+It's safe to send `ARRIVE` or `BOOK` again. A `BOOK` whose REF is in the book changes nothing, and
+gets `OK` if it would be listed just the same, or else `ERR booked`. A new booking can be for any
+time today or on a later date.
+
+A date has room for 500 bookings, and the book for 20,000. A full book drops its first booking by
+date, time and REF to make room, if that one's date is past. Midnight and `NEWDAY` remove none.
+
+`WAIT` supposes that each of today's `expected` bookings checks in at its time, or now if that has
+passed, and that nobody else arrives or returns. They come in the book's order, after parties that
+are here for the same time. In the estimate, a counter with nobody to call waits for the next of
+them that it can serve, and of counters that could call at once, the lowest-numbered goes first.
+
 ## The protocol
 A request is one line of words. A reply is `OK …` or `ERR word`, and
 [src/rejection.stet](src/rejection.stet) explains those words. A listing is `OK n` and then n lines.
@@ -73,7 +125,8 @@ A connection begins with `AUTH clerk TOKEN` or `AUTH reception TOKEN`.
 
 The services, with the minutes that estimates allow for each, are `first` (15), `renewal` (8),
 `child` (12), `lost` (15), `urgent` (20) and `collection` (3). SERVICES joins some with `+`, and
-MEMBERS has one such word for each person. N is a party's number.
+MEMBERS has one such word for each person. N is a party's number. REF is a booking's reference,
+which is 1 to 20 of `A`–`Z`, `0`–`9` and `-`, and is unique across all dates.
 
 | A clerk sends | To | Reply |
 |-|-|-|
@@ -90,11 +143,15 @@ MEMBERS has one such word for each person. N is a party's number.
 |-|-|-|
 | `WALKIN MEMBERS` | Check in a walk-in | `OK N` |
 | `APPOINTMENT HH:MM MEMBERS` | Check in a party that has an appointment today | `OK N` or `OK N late` |
+| `BOOK REF YYYY-MM-DD HH:MM MEMBERS` | Add a booking | `OK` |
+| `BOOKINGS [YYYY-MM-DD]` | See that date's bookings, or today's | A listing, as above |
+| `ARRIVE REF [MEMBERS]` | Check in one of today's bookings | `OK N`, `OK N late` or `OK N already` |
+| `CANCEL REF` | Remove a booking | `OK` |
 | `RETURN N` | Put a deferred party back in the queue | `OK kept` or `OK late` |
 | `LEAVE N` | Remove a party that's waiting or away | `OK` |
 | `CLOSE COUNTER` | Close an abandoned counter, whose party goes back to its place | `OK` |
 | `NEWDAY YYYY-MM-DD` | Empty an office whose date is ahead (see "If the date is wrong") | `OK` |
-| `WAIT N` | Estimate the wait, if nobody else arrives or returns | `OK` and the minutes, rounded up |
+| `WAIT N` | Estimate the wait, allowing for today's expected bookings | `OK` and the minutes, rounded up |
 | `WHY N` | Explain a party's position | A listing of sentences |
 | `QUEUE` | See everyone | A listing, as below |
 
@@ -103,9 +160,9 @@ followed by MEMBERS. BAND is `due`, `nearly_due`, `walk_in` or `early`.
 
 A clerk stays signed in, and keeps their party, if the connection drops or the server restarts. A
 rejected request changes nothing. After `ERR down` (the disk failed) or no reply, it may or may not
-have happened, so check with `SIGNIN` or `QUEUE` before you send it again. `QUEUE` only shows what
-has reached the disk, so while that's slow, it may not show the request yet. Look again later, and
-if a party has been checked in twice, `LEAVE` its spare number.
+have happened, so check with `SIGNIN`, `QUEUE` or `BOOKINGS` before you send it again. The listings
+only show what has reached the disk, so while that's slow, they may not show the request yet. Look
+again later, and if a party has been checked in twice, `LEAVE` its spare number.
 
 There's room for 1,000 parties of up to 20 people, and counters 1 to 99. The server closes the
 connection after `ERR auth`, `try_later`, `unknown`, `down`, `too_long` (a line over 1,024 bytes)
@@ -126,16 +183,20 @@ come, so note what `QUEUE` shows first. Then clerks sign in again, and parties c
 `NEWDAY` gets `ERR not_behind` if the machine's date isn't earlier than the queue's, and otherwise
 `ERR date` if the date given isn't the machine's.
 
-A date that jumps ahead looks like a new day, so it still empties the office. A wrong time within
-the same date isn't noticed.
+A date that jumps ahead looks like a new day, so it still empties the office. The book is kept,
+and a booking that was `here` is `left`, so it can `ARRIVE` again. But if the book is full, each new
+`BOOK` meanwhile drops a booking whose date only looks past. A wrong time within the same date isn't
+noticed.
 
 ## What's proved
 The proofs take the library's store to work as its authors say, and don't rule out a panic. They
 hold for any grace periods.
 
 These hold for every change that's saved, whichever command made it (`State.rules` in
-src/state.stet). Apart from the first, they're also checked before each save.
+src/state.stet). Apart from the first two, they're also checked before each save.
 - A counter has one party at most, and handles every need of every member of it.
+- A booking has one party in the office at most, and none once it has been served or removed, or on
+  another date.
 - A party doesn't go to another counter without first leaving the one that it's at.
 - Only a waiting party is called. While a due appointment is waiting that a counter could serve,
   that counter gets nobody but an appointment for that time or earlier.
@@ -146,6 +207,9 @@ src/state.stet). Apart from the first, they're also checked before each save.
 - A party doesn't vanish: it was being served, or it's recorded as having left.
 - No number is given twice.
 - The queue's date only goes back if the office is left empty.
+- A booking keeps its date, time and members, and a party keeps the booking that it came with.
+- When a party has been served, so has its booking, which then can't change, or go before its date
+  is past. So it's never served twice.
 
 Those that compare a party or a number with its past start afresh each day, since the office is
 emptied.
@@ -159,11 +223,15 @@ These are proved of the commands, once they've been parsed (`run` in src/command
   date.
 - While there's room and the date isn't behind, `WALKIN` and `APPOINTMENT` add a waiting party with
   the members given, and reply with its number. It has its appointment's priority if the late grace
-  period hasn't ended, and otherwise counts from now.
+  period hasn't ended, and otherwise counts from now. It has no booking.
+- Only `BOOK` adds a booking, and one that's accepted with a new REF is saved as it was sent. A
+  booking only goes by its own `CANCEL`, or when its date is past and a new one comes to a full
+  book. Only its own `ARRIVE` and its own party's `DONE` edit it.
 
 And these, of every command that comes while the machine's date is the queue's:
 - `CALL` at an open, free counter gets the first party that it can serve, in the order of "Who is
-  called next", and names it. It only replies `OK none` if there's no such party.
+  called next", and names it. It only replies `OK none` if there's no such party. That holds
+  whatever is in the book, and `BOOK` and `CANCEL` change no party or counter.
 - A clerk can always defer their party for a photograph or papers. `DEFER` keeps its priority, and
   saves and replies with the deadline that's described above.
 - `RETURN` always lets a deferred party back in. By its deadline, the reply is `OK kept` and it's
@@ -175,6 +243,10 @@ And these, of every command that comes while the machine's date is the queue's:
   over or change them, and only that clerk's `SIGNOUT` or reception's `CLOSE` closes it.
 
 It's also proved that:
+- Once the date has been checked, `ARRIVE` changes nothing if the booking's party is in the office,
+  and replies with that party's number. Otherwise, while there's room, it checks in any of today's
+  bookings that hasn't been served, with the members and priority that are described above.
+- The state that's worked out for `BOOKINGS` is only `here N` if party N came with that booking.
 - The list of waiting parties that `QUEUE` and `WHY` use has each of them once, in that same order.
 - The queue is only read or changed for a connection whose token was accepted. A command runs in
   that person's name, only clerks can work a counter, and only reception can do anything else.
@@ -186,10 +258,11 @@ It's also proved that:
 - The rest of what the commands do, such as when a clerk may sign in or out, counting recalls and
   which `ERR` is given. Every command and query is compared with a plain model on random days with
   random periods (src/model.tests).
-- Estimates and explanations, which that model covers too.
+- Estimates, explanations and the rest of `BOOKINGS`, which that model covers too.
+- When the book or a date is full, and that the booking that's dropped is the first.
 - Local dates and times, and that midnight closes the counters.
-- That commands are given the machine's time, that `WAIT` and `WHY` are refused while its date is
-  behind, and that the log gives both dates.
+- That commands are given the machine's time, that `WAIT`, `WHY` and `BOOKINGS` are refused while
+  its date is behind, and that the log gives both dates.
 - That only the right tokens are accepted, and that the server doesn't start with a short one.
 - That what was confirmed survives a dropped connection, a crash or a power failure, and that staff
   can act at once.

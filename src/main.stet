@@ -18,11 +18,11 @@ claim never uses saved_state.Database.state except [talk.respond]
 
 // Tells passport clerks whom to call next.
 data Options is cli.Cli {
-  listen: net.Address,              // where clerks and reception connect
-  data: cli.File?,                  // the folder that holds the queue (data by default)
-  early_grace: Period = 5m,         // how long before its time an appointment passes the walk-ins
-  late_grace: Period = 10m,         // how late a party may be and still keep its appointment
-  return_grace: Period = 30m,       // how long a deferred party may be away and keep its priority
+  listen: net.Address,  // where clerks and reception connect
+  data: cli.File?,  // the folder that holds the queue and the book (data by default)
+  early_grace: Period = 5m,  // how long before its time an appointment passes the walk-ins
+  late_grace: Period = 10m,  // how late a party may be and still keep its appointment
+  return_grace: Period = 30m,  // how long a deferred party may be away and keep its priority
   family_head_start: Period = 10m,  // how much earlier a walk-in family counts as having come
 }
 
