@@ -36,7 +36,8 @@ None.
   period, but aren't listed, so a `BOOK` that only differs in them gets `OK` and changes nothing.
 - A booking counts toward its date's 500 whatever its state. Once it has gone from the book, its
   REF can be booked again.
-- Parties with the same priority, such as two appointments for one time, go in order of their numbers.
+- Parties with the same priority, such as two appointments for one time, go in order of their
+  numbers.
 - A party that's exactly at the end of a grace period is in time.
 - A party may be deferred any number of times, and has a new deadline each time.
 - A party that has lost its priority by returning late doesn't get it back.
