@@ -1,12 +1,15 @@
 # Notes
 
 ## Open questions
-None.
+- May `CALL N` take an early arrival past a due appointment? Its ticket says "even if appointments
+  are waiting", but doesn't lift SPEC.md's rule on arriving early (rule 3), so that rule is kept.
+  A party whose appointment is still to come gets `ERR cannot_call` while a due one is waiting that
+  this counter could serve. So an urgent party that's early can be held up where a walk-in isn't.
 
 ## Rules that must always hold
 1. A party is called to only one counter at a time, and a counter has only one party.
 2. A party is only called to a counter that handles all of its members' needs.
-3. Arriving early never puts anyone ahead of an appointment that's already due.
+3. Arriving early never puts anyone ahead of an appointment that's already due, even by `CALL N`.
 4. A deferred party that returns in time keeps its original priority. It's never given a deadline
    that's after midnight. Only an accepted `NEWDAY` may begin a new day before one.
 5. A clerk is never told that nobody is waiting while someone whom they can serve is.
@@ -25,11 +28,15 @@ None.
 15. A booking keeps its date, time and members, and only goes by `CANCEL` or to make room once its
     date is past. Midnight and `NEWDAY` remove none.
 16. A booking that hasn't checked in never changes whom `CALL` gives.
+17. `CALL N` calls party N or nobody, and everyone else stays in the same order.
+18. Being called by number doesn't change a party's priority, so if it goes back to the queue, it
+    has the place that it would have had after a plain `CALL`.
+19. Plain `CALL` always goes by the queue's order, whoever has been called by number.
 
 ## Other rules
 - The office is never open at midnight. So it's emptied then even of a party that's being served,
   and `WAIT` doesn't allow for that.
-- No walk-in passes a due appointment, however long it has waited.
+- No walk-in passes a due appointment, however long it has waited, unless it's called by number.
 - No counter is kept idle for a booking that hasn't come in, but estimates allow for each of today's
   that's `expected`.
 - A booked time may have seconds, as `APPOINTMENT`'s may. They count for its order and its grace
