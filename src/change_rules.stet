@@ -9,11 +9,12 @@ pub fn stays_at_counter(was: Party, party: Party) -> Bool {
   if was.counter() is some(from) and party.counter() is some(to) { from == to } else { true }
 }
 
-// Returns whether calling `party` to this counter would put it ahead of a due appointment.
-pub fn passes_due(party: Party, other: Party, counter: Counter, now: Moment) -> Bool {
+// Returns whether `party` is early, and calling it to this counter would put it ahead of a due
+// appointment. Others may pass one by CALL N.
+pub fn passes_due_early(party: Party, other: Party, counter: Counter, now: Moment) -> Bool {
   :appointment(time) = other.priority else return false
-  goes_first = party.priority is :appointment(own_time) and own_time <= time
-  other.status is :waiting and time <= now and not goes_first and counter.can_serve(other.members)
+  is_early = party.priority is :appointment(own_time) and own_time > now
+  is_early and other.status is :waiting and time <= now and counter.can_serve(other.members)
 }
 
 pub fn keeps_priority(was: Party, party: Party, now: Moment) -> Bool {

@@ -196,6 +196,10 @@ spec fn may_change(
     :clerk(:sign_in(_, _) | :sign_out) | :reception(:check_in(_, _)) | :new_day(_) => false
     :reception(:book(_, _) | :arrive(_, _) | :cancel(_)) => false
     :clerk(:call) => was.status is :waiting and own is not none and party?.counter() == own
+    :clerk(:call_number(named)) => named == number
+      and was.status is :waiting
+      and own is some(id)
+      and party == Party { ..was, status: :called(id, 1) }
     :clerk(:recall(named) | :serve(named) | :defer(named, _)) =>
       named == number and is_callers and party is not none
     :clerk(:finish(named)) => named == number and is_callers and party is none
@@ -272,6 +276,10 @@ fn run_for_clerk(
       "OK"
     }
     :call => call(edit state, own_counter(state, clerk), office.policy, now)
+    :call_number(number) => {
+      party = state.call_number(own_counter(state, clerk), number, office.policy, now)
+      call_reply(number, party)
+    }
     :recall(number) => "OK {state.recall(own_counter(state, clerk), number)}"
     :serve(number) => {
       state.serve(own_counter(state, clerk), number, now)

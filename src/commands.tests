@@ -167,7 +167,9 @@ test "a malformed request is told why" {
   for (line, rejection) in [
     ("", "unknown"),
     ("call", "unknown"),
-    ("CALL 1", "args"),
+    ("CALL 1 2", "args"),
+    ("CALL -1", "args"),
+    ("CALL 99999999999999999999", "args"),
     ("SIGNIN 1", "args"),
     ("SIGNIN 0 lost", "args"),
     ("SIGNIN 100 lost", "args"),
@@ -194,5 +196,134 @@ test "while the date is behind, a request that's malformed or forbidden is still
   expect office.reception("WALKIN") == "ERR args"
   expect office.reception("WALKIN visa") == "ERR service"
   expect office.reception("CALL") == "ERR forbidden"
+  expect office.reception("CALL 1") == "ERR forbidden"
+  expect office.clerk("ann", "CALL x") == "ERR args"
   expect office.reception("WHY 2") == "ERR date"
+}
+
+// ## Calling a party by its number
+
+test "a party that's called by number is like any other, and the rest keep their order" {
+  var office = TestOffice.on("2027-01-07")
+  expect office.clerk("ann", "SIGNIN 1 renewal+urgent") == "OK free"
+  office.expect_replies([
+    ("WALKIN renewal", "OK 1"),
+    ("WALKIN renewal", "OK 2"),
+    ("WALKIN urgent", "OK 3"),
+    ("WAIT 2", "OK 8"),
+  ])
+  expect office.clerk("ann", "CALL 3") == "OK 3 urgent"
+  office.expect_replies([
+    ("QUEUE", "OK 3 / 3 called 1 urgent / 1 waiting walk_in renewal / 2 waiting walk_in renewal"),
+    ("WAIT 2", "OK 28"),
+  ])
+  for (line, reply) in [
+    ("RECALL 3", "OK 2"),
+    ("SERVE 3", "OK"),
+    ("DONE 3", "OK"),
+    ("CALL", "OK 1 renewal"),
+  ] {
+    expect office.clerk("ann", line) == reply
+  }
+}
+
+test "a walk-in can be called by number while a due appointment is waiting" {
+  var office = TestOffice.on("2027-01-07")
+  expect office.clerk("ann", "SIGNIN 1 renewal+urgent") == "OK free"
+  expect office.clerk("bob", "SIGNIN 2 renewal") == "OK free"
+  office.expect_replies([("APPOINTMENT 08:55 renewal", "OK 1"), ("WALKIN urgent", "OK 2")])
+  expect office.clerk("ann", "CALL 2") == "OK 2 urgent"
+  expect office.clerk("bob", "CALL") == "OK 1 renewal"
+}
+
+test "a booking can be called by number once it has checked in, even early" {
+  var office = TestOffice.on("2027-01-07")
+  expect office.clerk("ann", "SIGNIN 1 renewal+child") == "OK free"
+  office.expect_replies([
+    ("WALKIN renewal", "OK 1"),
+    ("BOOK A 2027-01-07 10:00 renewal child", "OK"),
+  ])
+  expect office.clerk("ann", "CALL 2") == "ERR missing"
+  expect office.reception("ARRIVE A") == "OK 2"
+  expect office.clerk("ann", "CALL 2") == "OK 2 renewal child"
+  for line in ["SERVE 2", "DONE 2"] { expect office.clerk("ann", line) == "OK" }
+  office.expect_replies([("BOOKINGS", "OK 1 / A 10:00 served renewal child")])
+}
+
+test "nobody is called by number while the date is behind, or from an earlier day" {
+  var office = TestOffice.on("2027-01-07")
+  expect office.clerk("ann", "SIGNIN 1 lost") == "OK free"
+  expect office.reception("WALKIN lost") == "OK 1"
+  for (date, reply) in [
+    ("2027-01-06", "ERR date"),
+    ("2027-01-07", "OK 1 lost"),
+    ("2027-01-08", "ERR closed"),
+  ] {
+    office.set_date(date)
+    expect office.clerk("ann", "CALL 1") == reply
+  }
+}
+
+// Returns an office at 09:00, in which party 1's appointment has just become due, and party 2 has
+// an urgent one for this time. Ann could serve either.
+fn office_with_a_due_appointment(other_time: Str) -> TestOffice {
+  var office = TestOffice {}
+  office.check_in([
+    ("08:00", "APPOINTMENT 09:00 renewal"),
+    ("08:00", "APPOINTMENT {other_time} urgent"),
+  ])
+  expect office.clerk("ann", "SIGNIN 1 renewal+urgent") == "OK free"
+  office.set_time("09:00")
+  office
+}
+
+test "an early arrival can't be called by number past a due appointment, until it's due itself" {
+  booked = each("09:00:00.001", "09:05", "16:00")
+  var office = office_with_a_due_appointment(booked)
+  expect office.clerk("ann", "CALL 2") == "ERR cannot_call"
+  office.set_time(booked)
+  expect office.clerk("ann", "CALL 2") == "OK 2 urgent"
+}
+
+test "only a due appointment that's waiting for that counter holds up an early arrival" {
+  var office = office_with_a_due_appointment("16:00")
+  match each(0..4) {
+    0 => office.set_time("08:59:59.999")
+    1 => expect office.clerk("ann", "SIGNIN 1 urgent") == "OK free"
+    2 => for line in ["SIGNIN 2 renewal", "CALL"] {
+      expect office.clerk("bob", line).starts_with("OK")
+    }
+    else => for line in ["CALL", "DEFER 1 photo"] {
+      expect office.clerk("ann", line).starts_with("OK")
+    }
+  }
+
+  expect office.clerk("ann", "CALL 2") == "OK 2 urgent"
+}
+
+test "a party that was called by number goes back to its old place" {
+  var office = TestOffice {}
+  for line in [
+    "APPOINTMENT 09:03 lost",
+    "WALKIN lost lost",
+    "WALKIN lost",
+    "APPOINTMENT 11:00 lost",
+  ] {
+    expect office.reception(line).starts_with("OK")
+  }
+
+  number = each(1..5)
+  expect office.clerk("ann", "SIGNIN 1 lost") == "OK free"
+  expect office.clerk("ann", "CALL {number}").starts_with("OK {number} lost")
+  expect office.calling_order() == [1, 2, 3, 4].filter(other => other != number)
+
+  office.set_time("09:20")
+  if each(true, false) {
+    expect office.reception("CLOSE 1") == "OK"
+  } else {
+    expect office.clerk("ann", "DEFER {number} photo").starts_with("OK")
+    expect office.reception("RETURN {number}") == "OK kept"
+  }
+
+  expect office.calling_order() == [1, 2, 3, 4]
 }

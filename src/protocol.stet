@@ -15,6 +15,7 @@ pub type ClerkCommand =
   | sign_in(counter: CounterId, services: List<Service>)
   | sign_out
   | call
+  | call_number(Number)
   | recall(Number)
   | serve(Number)
   | finish(Number)
@@ -72,6 +73,7 @@ fn parse_command(words: [Str]) -> Command {
       :clerk(:sign_in(parse_counter(counter), parse_services(offered)))
     ["SIGNOUT"] => :clerk(:sign_out)
     ["CALL"] => :clerk(:call)
+    ["CALL", number] => :clerk(:call_number(parse_number(number)))
     ["RECALL", number] => :clerk(:recall(parse_number(number)))
     ["SERVE", number] => :clerk(:serve(parse_number(number)))
     ["DONE", number] => :clerk(:finish(parse_number(number)))

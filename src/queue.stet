@@ -113,3 +113,21 @@ pub fn next_for(counter: Counter, entries: [Entry], policy: Policy, now: Moment)
     .filter(((_, party)) => party.status is :waiting and counter.can_serve(party.members))
     .min_by(entry => rank(entry, policy, now))
 }
+
+// Returns whether this counter may take a waiting party out of turn. Even then, arriving early
+// mustn't put anyone ahead of a due appointment.
+pub fn may_take(
+  counter: Counter,
+  party: Party,
+  entries: [Entry],
+  policy: Policy,
+  now: Moment,
+) -> Bool {
+  if not counter.can_serve(party.members) { return false }
+  if band(party, policy, now) is :due | :walk_in { return true }
+  not entries.any(((_, other)) => {
+    other.status is :waiting
+      and band(other, policy, now) is :due
+      and counter.can_serve(other.members)
+  })
+}

@@ -22,6 +22,7 @@ pub type Rejection =
   | recall_first  // A party can't be marked absent until it has been recalled.
   | not_away      // The party hasn't been deferred.
   | not_waiting   // The party is at a counter, or away.
+  | cannot_call   // This counter can't serve the party, or it's early and would pass a due one.
   | no_counter    // No open counter can serve the party.
   | not_behind    // NEWDAY was sent, but the machine's date isn't behind the queue's.
   | booked        // That reference is in the book, with another date, time or members.

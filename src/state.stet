@@ -46,8 +46,8 @@ pub State is saved_state.Stored {
     proved require kept_counter
 
     kept_order = tx.keeps_rule(
-      "nobody is called ahead of a due appointment that the counter could serve",
-      calls_in_turn(before, after, now),
+      "no early arrival is called ahead of a due appointment that the counter could serve",
+      calls_fairly(before, after, now),
     )
     proved require kept_order
 
@@ -127,9 +127,9 @@ inline fn every_edit(before: State, after: State, rule: fn(Party, Party) -> Bool
   })
 }
 
-// A party that comes to a counter was waiting, and passes no due appointment. A new day begins with
-// nobody waiting, so its first change can't call anyone.
-fn calls_in_turn(before: State, after: State, now: Moment) -> Bool {
+// A party that comes to a counter was waiting, and if it's early, passes no due appointment. A new
+// day begins with nobody waiting, so its first change can't call anyone.
+fn calls_fairly(before: State, after: State, now: Moment) -> Bool {
   if after.day > before.day {
     return after.entries().all(((_, party)) => party.status is :waiting)
   }
@@ -141,7 +141,7 @@ fn calls_in_turn(before: State, after: State, now: Moment) -> Bool {
     counter = after.counters.get(id) else return false
     was?.status is some(:waiting)
       and not before.entries()
-        .any(((_, other)) => change_rules.passes_due(party, other, counter, now))
+        .any(((_, other)) => change_rules.passes_due_early(party, other, counter, now))
   })
 }
 
@@ -393,13 +393,35 @@ pub fn State.call_next(edit self, id: CounterId, policy: Policy, now: Moment) ->
     every other: Number { not (old self).could_call(id, other) }
   }
 
+  (number, party) = try queue.next_for(@free_counter(id), @entries(), policy, now)
+  (number, @call(id, number, party))
+}
+
+// Calls a party to a counter, out of turn.
+pub fn State.call_number(
+  edit self,
+  id: CounterId,
+  number: Number,
+  policy: Policy,
+  now: Moment,
+) -> Party {
+  counter = @free_counter(id)
+  party = @party(number)
+  if party.status is not :waiting { fail Rejection.not_waiting }
+  if not queue.may_take(counter, party, @entries(), policy, now) { fail Rejection.cannot_call }
+  @call(id, number, party)
+}
+
+fn State.free_counter(self, id: CounterId) -> Counter {
   counter = @counters.get(id) else fail Rejection.closed
   if @party_at(id) is not none { fail Rejection.busy }
+  counter
+}
 
-  (number, party) = try queue.next_for(counter, @entries(), policy, now)
+fn State.call(edit self, id: CounterId, number: Number, party: Party) -> Party {
   called = Party { ..party, status: :called(id, 1) }
   @parties.put(number, called)
-  (number, called)
+  called
 }
 
 pub fn State.recall(edit self, id: CounterId, number: Number) -> Int {

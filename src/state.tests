@@ -47,10 +47,14 @@ fn may_call(priority: Priority, service: Service, status: Status, now: Moment) -
   })
 }
 
-test "nobody can be called ahead of a due appointment that's waiting for that counter" {
-  behind: Priority =
-    each(Priority.appointment(booked + 1ms), Priority.walk_in(:no_appointment, booked - 2h))
-  expect not may_call(behind, :lost, :waiting, booked)
+test "no early arrival can be called ahead of a due appointment that's waiting for that counter" {
+  (behind, is_early) = each(
+    (Priority.appointment(booked + 1ms), true),
+    (Priority.appointment(booked + 2h), true),
+    (Priority.walk_in(:no_appointment, booked - 2h), false),
+  )
+  expect may_call(behind, :lost, :waiting, booked) == not is_early
+  expect may_call(behind, :lost, :waiting, booked + 2h)
   expect may_call(behind, :lost, :waiting, booked - 1ms)
   expect may_call(behind, :first, :waiting, booked)
   expect may_call(behind, :lost, away, booked)
