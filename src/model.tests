@@ -163,6 +163,20 @@ fn Model.call(edit self, clerk: Str) -> Text {
   "OK {next.number} {words(next.people)}"
 }
 
+fn Model.call_number(edit self, clerk: Str, number: Int) -> Text {
+  desk = @desk_of(clerk) else return "ERR closed"
+  if @held_at(desk.counter) is not none { return "ERR busy" }
+  index = @index_of(number) else return "ERR missing"
+  ticket = @tickets[index]
+  if ticket.place is not :waiting { return "ERR not_waiting" }
+  if not desk.suits(ticket) { return "ERR cannot_call" }
+
+  next = @waiting_in_order().first_where(other => desk.suits(other)) else panic("it's waiting")
+  if @band(ticket) is "nearly_due" | "early" and @band(next) == "due" { return "ERR cannot_call" }
+  @tickets[index].place = :called(desk.counter, 1)
+  "OK {number} {words(ticket.people)}"
+}
+
 // `action` is RECALL, SERVE, DONE, or the reason for a DEFER.
 fn Model.act(edit self, clerk: Str, action: Str, number: Int) -> Text {
   desk = @desk_of(clerk) else return "ERR closed"
@@ -476,7 +490,7 @@ fn step(edit office: TestOffice, edit model: Model, on_offer: [Text]) -> (Text, 
   }
 
   // A clerk who has no counter soon signs in.
-  kind = if model.desk_of(clerk) is none and Sim.below(2) == 0 { 4 } else { Sim.below(26) }
+  kind = if model.desk_of(clerk) is none and Sim.below(2) == 0 { 4 } else { Sim.below(29) }
   match kind {
     0..=1 => {
       people = some_people(on_offer)
@@ -511,7 +525,11 @@ fn step(edit office: TestOffice, edit model: Model, on_offer: [Text]) -> (Text, 
     }
     23 => (office.reception("LEAVE {number}"), model.leave(number))
     24 => (office.clerk(clerk, "SIGNOUT"), model.sign_out(clerk))
-    else => (office.reception("CLOSE {counter}"), model.close(counter))
+    25 => (office.reception("CLOSE {counter}"), model.close(counter))
+    else => {
+      named = sim.one_of(model.tickets.map(ticket => ticket.number) + [number])
+      (office.clerk(clerk, "CALL {named}"), model.call_number(clerk, named))
+    }
   }
 }
 
@@ -644,6 +662,29 @@ test "estimates agree with the model, when counters differ and many bookings are
 
     for number in 1..=model.issued {
       expect office.reception("WAIT {number}") == model.wait(number)
+    }
+  })
+}
+
+// A random day seldom has a free counter, an early arrival and a due appointment all at once.
+test "calls by number agree with the model, in a room that's full of appointments" {
+  simulate(() => {
+    on_offer: List<Text> = ["renewal", "urgent", "child"]
+    var office = TestOffice {}
+    var model = Model { periods: Periods { early: 5, late: 10, away: 30, family: 10 } }
+    for _ in 0..8 {
+      (booked, people) = (some_appointment(model.minute), [some_services(on_offer, 2)])
+      expect office.reception("APPOINTMENT {clock(booked)} {words(people)}")
+        == model.check_in(booked, people)
+    }
+
+    for counter in 1..=12 {
+      desk = Desk { counter, clerk: "clerk-{counter}", offer: some_services(on_offer, 12) }
+      expect office.clerk(desk.clerk, "SIGNIN {counter} {desk.offer.join("+")}")
+        == model.sign_in(desk)
+      number = 1 + Sim.below(model.issued)
+      expect office.clerk(desk.clerk, "CALL {number}") == model.call_number(desk.clerk, number)
+      expect office.reception("QUEUE") == model.queue()
     }
   })
 }
