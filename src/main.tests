@@ -262,6 +262,7 @@ test "whatever fails, a command is saved whole or not at all, and nobody else lo
     ("desk", "CLOSE 1", "OK", "2 waiting, 3 waiting, 1 away"),
     ("ann", "DEFER 2 papers", "OK 09:30", "3 waiting, 1 away, 2 away"),
     ("ann", "DONE 2", "OK", "3 waiting, 1 away"),
+    ("bob", "CALL 3", "OK 3 lost", "2 serving, 3 called, 1 away"),
   )
   with_server(() => {
     begin_busy_morning()
@@ -285,6 +286,18 @@ test "when two commands about one party come at once, it's as if one came first"
       ("bob", "CALL"),
       ("desk", "RETURN 1"),
       "OK 3 lost / OK kept / 2 serving, 3 called, 1 waiting",
+      "OK 1 lost / OK kept / 1 called, 2 serving, 3 waiting",
+    ),
+    (
+      ("bob", "CALL 3"),
+      ("desk", "LEAVE 3"),
+      "OK 3 lost / ERR at_counter / 2 serving, 3 called, 1 away",
+      "ERR missing / OK / 2 serving, 1 away",
+    ),
+    (
+      ("bob", "CALL 1"),
+      ("desk", "RETURN 1"),
+      "ERR not_waiting / OK kept / 2 serving, 1 waiting, 3 waiting",
       "OK 1 lost / OK kept / 1 called, 2 serving, 3 waiting",
     ),
     (
@@ -517,6 +530,7 @@ test "while the machine's date is behind, the office stops, and then it carries 
       ("desk", "WAIT 1"),
       ("desk", "WHY 1"),
       ("ann", "CALL"),
+      ("ann", "CALL 1"),
     ] {
       since = checkpoint()
       expect send(connection, line) == "ERR date"
@@ -779,5 +793,92 @@ test "a booking is for the office's date and time, and is listed as booked if th
     ] {
       expect send("desk", line) == reply
     }
+  })
+}
+
+test "a call by number gets the first refusal that applies, and the connection stays open" {
+  with_server(() => {
+    connect_reception("desk")
+    for name in ["ann", "bob"] { connect_clerk(name, name) }
+    for (connection, line, reply) in [
+      ("desk", "WALKIN renewal child", "OK 1"),
+      ("desk", "WALKIN renewal", "OK 2"),
+      ("ann", "CALL 9", "ERR closed"),
+      ("ann", "SIGNIN 1 renewal", "OK free"),
+      ("ann", "CALL 9", "ERR missing"),
+      ("ann", "CALL 1", "ERR cannot_call"),
+      ("ann", "CALL x", "ERR args"),
+      ("ann", "CALL 1 2", "ERR args"),
+      ("desk", "CALL 2", "ERR forbidden"),
+      ("ann", "CALL 2", "OK 2 renewal"),
+      ("ann", "CALL 2", "ERR busy"),
+      ("ann", "CALL 9", "ERR busy"),
+      ("bob", "SIGNIN 2 child", "OK free"),
+      ("bob", "CALL 2", "ERR not_waiting"),
+      ("bob", "CALL", "OK none"),
+      ("ann", "RECALL 2", "OK 2"),
+      ("desk", "QUEUE", "OK 2\n2 called 1 renewal\n1 waiting walk_in renewal child"),
+    ] {
+      expect (line, send(connection, line)) == (line, reply)
+    }
+  })
+}
+
+test "a call by number survives a restart, and doesn't move the party up the queue" {
+  with_server(() => {
+    connect_reception("desk")
+    connect_clerk("ann", "ann")
+    expect send("ann", "SIGNIN 1 renewal") == "OK free"
+    for number in 1..=3 { expect send("desk", "WALKIN renewal") == "OK {number}" }
+    expect send("ann", "CALL 2") == "OK 2 renewal"
+    expect send("ann", "DEFER 2 photo") == "OK 09:30"
+    expect send("ann", "CALL 2") == "ERR not_waiting"
+    expect send("desk", "RETURN 2") == "OK kept"
+    expect send("ann", "CALL 3") == "OK 3 renewal"
+
+    power_loss()
+    start([])
+    connect_reception("desk again")
+    connect_clerk("ann again", "ann")
+    expect send("ann again", "SIGNIN 1 renewal") == "OK called 3 renewal"
+    expect send("desk again", "CLOSE 1") == "OK"
+    expect send("desk again", "QUEUE") == """
+      OK 3
+      1 waiting walk_in renewal
+      2 waiting walk_in renewal
+      3 waiting walk_in renewal
+      """
+  })
+}
+
+test "a call by number that passes a due appointment is saved, unless the party is early" {
+  (arrival, reply) = each(
+    ("WALKIN urgent", "OK 2 urgent"),
+    ("APPOINTMENT 08:58 urgent", "OK 2 urgent"),
+    ("APPOINTMENT 09:03 urgent", "ERR cannot_call"),
+  )
+  with_server(() => {
+    connect_reception("desk")
+    connect_clerk("ann", "ann")
+    expect send("desk", "APPOINTMENT 08:55 renewal") == "OK 1"
+    expect send("desk", arrival) == "OK 2"
+    expect send("ann", "SIGNIN 1 renewal+urgent") == "OK free"
+    expect send("ann", "CALL 2") == reply
+  })
+}
+
+test "when clerks call one number at once, just one gets it, and nobody else is called" {
+  with_server(() => {
+    clerks = ["ann", "bob", "cy"]
+    for i, name in clerks {
+      connect_clerk(name, name)
+      expect send(name, "SIGNIN {i + 1} lost") == "OK free"
+    }
+
+    connect_reception("desk")
+    for number in 1..=3 { expect send("desk", "WALKIN lost") == "OK {number}" }
+    replies = simulate(only: [], () => tasks.map(clerks, name => send(name, "CALL 2")))
+    expect replies.sorted() == ["ERR not_waiting", "ERR not_waiting", "OK 2 lost"]
+    expect whereabouts("after") == "2 called, 1 waiting, 3 waiting"
   })
 }
