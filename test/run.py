@@ -1,7 +1,7 @@
 #!/usr/bin/env python3
 """Takes the built server through its fullest day, on real sockets and with a kill in the middle.
 Then it opens more connections than the server has room for, and sets the date back on a full
-office. Last, it fills the book and works from it on the next day.
+office. Last, it fills the book and works from it on the next day, calling by number.
 
 The test runner sets PROGRAM and PORT.
 """
@@ -208,6 +208,25 @@ def work_from_the_book():
     assert desk.send(f"CANCEL {reference(1000)}") == "OK"
 
 
+def call_by_number():
+    """The room is full, and parties 1001 to 1500 are early."""
+    desk = Client("reception", "rita")
+    first, second, *others = [Client("clerk", name) for name in CLERKS]
+    assert desk.send("LEAVE 1") == "OK"
+    assert desk.send(f"APPOINTMENT 11:30 {LARGEST_PARTY}") == "OK 1501"
+    before = desk.listing("QUEUE")
+
+    assert first.send("CALL 1500") == "ERR cannot_call"
+    assert first.send("CALL 1000") == f"OK 1000 {LARGEST_PARTY}"
+    assert second.send("CALL") == f"OK 1501 {LARGEST_PARTY}"
+    early = range(1501 - len(others), 1501)
+    replies = together(lambda i: [others[i].send(f"CALL {early[i]}")], range(len(others)))
+    assert replies == [f"OK {number} {LARGEST_PARTY}" for number in early]
+
+    waiting = [line for line in before if int(line.split()[0]) not in {1000, 1501, *early}]
+    assert desk.listing("QUEUE")[len(CLERKS):] == waiting
+
+
 def main():
     server = start_server()
     try:
@@ -242,6 +261,7 @@ def main():
         server = start_server()
         make_room_in_the_book()
         work_from_the_book()
+        call_by_number()
     finally:
         server.kill()
 
