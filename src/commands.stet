@@ -102,6 +102,25 @@ pub fn run(edit state: State, office: Office, caller: Str, command: Command, now
     succeeds and is_right_call(before, state, id, office.policy, now, result)
   }
 
+  // CALL N is accepted just when the counter is free and may take that party.
+  claim if is_same_day
+      and command is :clerk(:call_number(number))
+      and before.counter_of(caller) is some(id) {
+    succeeds
+      == (before.is_free(id)
+        and before.could_call(id, number)
+        and not before.is_held_back(id, number, now))
+  }
+
+  // It calls party N to the clerk's own counter, with the priority that it had, and says so.
+  claim if is_same_day and succeeds and command is :clerk(:call_number(number)) {
+    before.counter_of(caller) is some(id)
+      and before.parties.row(number) is some(was)
+      and state.parties.row(number) == Party { ..was, status: :called(id, 1) }
+      and state.parties.differs_only_at(before.parties, number)
+      and result == call_reply(number, was)
+  }
+
   // A clerk can always send their party for a photograph or papers.
   claim if is_same_day
       and command is :clerk(:defer(number, :photo | :papers))

@@ -266,6 +266,19 @@ pub spec fn State.is_next(
   }
 }
 
+// Whether this party's appointment is still to come, while a due one is waiting for this counter.
+pub spec fn State.is_held_back(self, id: CounterId, number: Number, now: Moment) -> Bool {
+  @parties.row(number)?.priority is some(:appointment(time))
+    and time > now
+    and any other: Number { @is_due_for(id, other, now) }
+}
+
+spec fn State.is_due_for(self, id: CounterId, number: Number, now: Moment) -> Bool {
+  @could_call(id, number)
+    and @parties.row(number)?.priority is some(:appointment(time))
+    and time <= now
+}
+
 // ## Lookups
 
 // Returns whether the office is as it is when a day begins.
@@ -405,6 +418,22 @@ pub fn State.call_number(
   policy: Policy,
   now: Moment,
 ) -> Party {
+  spec before = old self
+
+  // A free counter can call anyone who is waiting and whom it can serve, except that arriving early
+  // never puts anyone ahead of a due appointment.
+  claim succeeds
+    == (before.is_free(id)
+      and before.could_call(id, number)
+      and not before.is_held_back(id, number, now))
+
+  claim if succeeds {
+    before.parties.row(number) is some(was)
+      and result == Party { ..was, status: :called(id, 1) }
+      and @parties.row(number) == result
+      and @parties.differs_only_at(before.parties, number)
+  }
+
   counter = @free_counter(id)
   party = @party(number)
   if party.status is not :waiting { fail Rejection.not_waiting }
