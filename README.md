@@ -67,6 +67,27 @@ from when it returns.
 At midnight the office is emptied, every counter is closed, and numbers start again from 1. So a
 deadline is 23:59 at the latest.
 
+## Calling a party by its number
+If someone has to be seen now, a clerk can send `CALL N`. It calls waiting party N to their own
+counter, out of turn, even if appointments are waiting. The party is then like any other that has
+been called. Its priority doesn't change, so if it goes back to the queue, it has its usual place.
+Everyone else stays in the same order, and `WAIT` and `WHY` suppose that clerks use plain `CALL`.
+
+After `ERR args`, `ERR forbidden` and `ERR date`, it gets the first of these that applies. A refusal
+changes nothing, and leaves the connection open.
+
+| Refusal | When |
+|-|-|
+| `ERR closed` | The clerk isn't signed in |
+| `ERR busy` | Their counter has a party, even party N |
+| `ERR missing` | No party in the office has that number |
+| `ERR not_waiting` | The party is at a counter, or away |
+| `ERR cannot_call` | The counter doesn't handle all of its needs, or it's early and would pass a due appointment |
+
+Arriving early never puts anyone ahead of a due appointment, even by `CALL N`. So a party that
+`QUEUE` lists as `early` or `nearly_due` is refused while a `due` one is waiting that this counter
+could serve. A walk-in or a due appointment can pass anyone.
+
 ## The appointment book
 Here is a booking, from `BOOK` to `served`, at 09:00 on 2027-01-07:
 
@@ -132,6 +153,7 @@ which is 1 to 20 of `A`–`Z`, `0`–`9` and `-`, and is unique across all dates
 |-|-|-|
 | `SIGNIN COUNTER SERVICES` | Open a counter, change its services or see whom it has | `OK free`, `OK called N MEMBERS` or `OK serving N MEMBERS` |
 | `CALL` | Call the next party | `OK N MEMBERS` or `OK none` |
+| `CALL N` | Call party N, out of turn | `OK N MEMBERS` |
 | `RECALL N` | Call it again | `OK` and the number of calls |
 | `SERVE N` | Start serving it | `OK` |
 | `DONE N` | Finish serving it | `OK` |
@@ -199,7 +221,7 @@ src/state.stet). Apart from the first two, they're also checked before each save
   another date.
 - A party doesn't go to another counter without first leaving the one that it's at.
 - Only a waiting party is called. While a due appointment is waiting that a counter could serve,
-  that counter gets nobody but an appointment for that time or earlier.
+  that counter gets nobody whose appointment is still to come.
 - A party keeps its priority, unless it's back after its deadline. Then it's a walk-in from that
   moment.
 - A party's members and their needs don't change, and nor does its deadline while it's away.
@@ -229,9 +251,14 @@ These are proved of the commands, once they've been parsed (`run` in src/command
   book. Only its own `ARRIVE` and its own party's `DONE` edit it.
 
 And these, of every command that comes while the machine's date is the queue's:
-- `CALL` at an open, free counter gets the first party that it can serve, in the order of "Who is
-  called next", and names it. It only replies `OK none` if there's no such party. That holds
+- Plain `CALL` at an open, free counter gets the first party that it can serve, in the order of "Who
+  is called next", and names it. It only replies `OK none` if there's no such party. That holds
   whatever is in the book, and `BOOK` and `CANCEL` change no party or counter.
+- `CALL N` at an open counter is accepted just when the counter is free, and party N is waiting, can
+  be served there and wouldn't be an early arrival passing a due appointment that could too. It
+  calls that party with the priority that it had, names it, and changes no other party.
+- No other command calls a waiting party. So a counter only passes over a due appointment that it
+  could serve by `CALL N`.
 - A clerk can always defer their party for a photograph or papers. `DEFER` keeps its priority, and
   saves and replies with the deadline that's described above.
 - `RETURN` always lets a deferred party back in. By its deadline, the reply is `OK kept` and it's
