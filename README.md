@@ -52,7 +52,8 @@ Here are reception and a clerk, each on a connection of their own, at 09:00:
     OK kept
 
 ## Who is called next
-A counter gets the first waiting party whose members' needs it can all handle, in this order:
+`CALL` gives a counter the first waiting party whose members' needs it can all handle, in this
+order:
 
 1. Appointments that are due, and then those within the early grace period, by their time.
 2. Walk-ins, by when they came. A party of two or more is a family, and gets the head start.
@@ -257,8 +258,8 @@ And these, of every command that comes while the machine's date is the queue's:
 - `CALL N` at an open counter is accepted just when the counter is free, and party N is waiting, can
   be served there and wouldn't be an early arrival passing a due appointment that could too. It
   calls that party with the priority that it had, names it, and changes no other party.
-- No other command calls a waiting party. So a counter only passes over a due appointment that it
-  could serve by `CALL N`.
+- No other command calls a waiting party. So while a due appointment is waiting that a counter could
+  serve, only `CALL N` can give that counter anyone but an appointment for that time or earlier.
 - A clerk can always defer their party for a photograph or papers. `DEFER` keeps its priority, and
   saves and replies with the deadline that's described above.
 - `RETURN` always lets a deferred party back in. By its deadline, the reply is `OK kept` and it's
