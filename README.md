@@ -213,10 +213,12 @@ noticed.
 
 ## What's proved
 The proofs take the library's store to work as its authors say, and don't rule out a panic. They
-hold for any grace periods.
+hold for any grace periods. They go by the machine's clock and zone, so a date that jumps ahead can
+still empty the office, even before a deadline.
 
 These hold for every change that's saved, whichever command made it (`State.rules` in
-src/state.stet). Apart from the first two, they're also checked before each save.
+src/state.stet). Apart from the first two, they're also checked before each save. Rules about a
+party or its number only last until the office is emptied, by a new day or by `NEWDAY`.
 - A counter has one party at most, and handles every need of every member of it.
 - A booking has one party in the office at most, and none once it has been served or removed, or on
   another date.
@@ -227,21 +229,20 @@ src/state.stet). Apart from the first two, they're also checked before each save
   moment.
 - A party's members and their needs don't change, and nor does its deadline while it's away.
 - A deferred party's deadline isn't before its appointment, if that falls by the day's end.
-- A party doesn't vanish: it was being served, or it's recorded as having left.
+- A party only goes from the office if it was being served, or is recorded as having left.
 - No number is given twice.
 - The queue's date only goes back if the office is left empty.
 - A booking keeps its date, time and members, and a party keeps the booking that it came with.
-- When a party has been served, so has its booking, which then can't change, or go before its date
-  is past. So it's never served twice.
+- When a party is done, its booking is marked `served`. That booking then can't change, or go before
+  its date is past. So it's never served twice.
 
-Those that compare a party or a number with its past start afresh each day, since the office is
-emptied.
-
-These are proved of the commands, once they've been parsed (`run` in src/commands.stet):
+These are proved of the commands, once they've been parsed (`run` in src/commands.stet). A command
+is any request but `AUTH`, `QUEUE`, `WHY`, `WAIT` and `BOOKINGS`.
 - Except by `NEWDAY`, a new day only begins when the office's date moves forward, and never before a
   deadline that `DEFER` gave.
-- While the machine's date is behind the queue's, a `NEWDAY` that gives it empties the office. Every
-  other command is refused and changes nothing. At any other time, so is `NEWDAY`.
+- While the machine's date is behind the queue's, `NEWDAY` with the machine's date empties the
+  office, and every other command is refused and changes nothing. At any other time, `NEWDAY` is
+  refused and changes nothing.
 - A command that's accepted leaves the queue with the machine's date, and with no party from another
   date.
 - While there's room and the date isn't behind, `WALKIN` and `APPOINTMENT` add a waiting party with
@@ -253,13 +254,13 @@ These are proved of the commands, once they've been parsed (`run` in src/command
 
 And these, of every command that comes while the machine's date is the queue's:
 - Plain `CALL` at an open, free counter gets the first party that it can serve, in the order of "Who
-  is called next", and names it. It only replies `OK none` if there's no such party. That holds
-  whatever is in the book, and `BOOK` and `CANCEL` change no party or counter.
-- `CALL N` at an open counter is accepted just when the counter is free, and party N is waiting, can
-  be served there and wouldn't be an early arrival passing a due appointment that could too. It
-  calls that party with the priority that it had, names it, and changes no other party.
-- No other command calls a waiting party. So while a due appointment is waiting that a counter could
-  serve, only `CALL N` can give that counter anyone but an appointment for that time or earlier.
+  is called next". It only replies `OK none` if there's no such party. That holds whatever is in the
+  book, and `BOOK` and `CANCEL` change no party or counter.
+- `CALL N` from a clerk who is signed in is accepted just when none of the refusals in "Calling a
+  party by its number" applies. It calls party N to their counter, keeps its priority, and changes
+  no other party.
+- No other command calls a waiting party. So only `CALL N` can take a walk-in or a later appointment
+  past a due appointment that the counter could serve.
 - A clerk can always defer their party for a photograph or papers. `DEFER` keeps its priority, and
   saves and replies with the deadline that's described above.
 - `RETURN` always lets a deferred party back in. By its deadline, the reply is `OK kept` and it's
@@ -270,12 +271,15 @@ And these, of every command that comes while the machine's date is the queue's:
 - A counter that's signed in to has just the services that its clerk gave. Nobody else can take it
   over or change them, and only that clerk's `SIGNOUT` or reception's `CLOSE` closes it.
 
-It's also proved that:
-- Once the date has been checked, `ARRIVE` changes nothing if the booking's party is in the office,
-  and replies with that party's number. Otherwise, while there's room, it checks in any of today's
-  bookings that hasn't been served, with the members and priority that are described above.
-- The state that's worked out for `BOOKINGS` is only `here N` if party N came with that booking.
-- The list of waiting parties that `QUEUE` and `WHY` use has each of them once, in that same order.
+The next three are proved of one function each. That the request gives it the right details, and
+passes on its answer, is only tested.
+- If a booking's party is in the office, `ARRIVE` changes nothing and replies with that party's
+  number. Otherwise, while there's room, it checks in any of today's bookings that hasn't been
+  served, with the members and priority that are described above.
+- `BOOKINGS` only says `here N` if party N came with that booking.
+- `QUEUE` and `WHY` count each waiting party once, in the order of "Who is called next".
+
+And these are proved of every connection:
 - The queue is only read or changed for a connection whose token was accepted. A command runs in
   that person's name, only clerks can work a counter, and only reception can do anything else.
 - A token under 16 bytes is never accepted.
@@ -283,15 +287,17 @@ It's also proved that:
 ## What's only tested
 - That each option sets its own period, and that the defaults are as listed.
 - Parsing a line, the wording of replies, and that they reach the client.
+- That the reply to `CALL` or `CALL N` gives the number and members of the party that was called.
 - The rest of what the commands do, such as when a clerk may sign in or out, counting recalls and
-  which `ERR` is given. Every command and query is compared with a plain model on random days with
+  which `ERR` is given. Every request but `AUTH` is compared with a plain model on random days with
   random periods (src/model.tests).
-- Estimates, explanations and the rest of `BOOKINGS`, which that model covers too.
+- Estimates, and the rest of `WHY`, `QUEUE` and `BOOKINGS`, which that model covers too.
 - When the book or a date is full, and that the booking that's dropped is the first.
 - Local dates and times, and that midnight closes the counters.
 - That commands are given the machine's time, that `WAIT`, `WHY` and `BOOKINGS` are refused while
   its date is behind, and that the log gives both dates.
-- That only the right tokens are accepted, and that the server doesn't start with a short one.
+- That only the right tokens are accepted, each with its own name and role, and that the server
+  doesn't start with a short one.
 - That what was confirmed survives a dropped connection, a crash or a power failure, and that staff
   can act at once.
 - That one connection too many gets `ERR overloaded`, and staff who are connected can carry on.
