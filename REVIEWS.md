@@ -51,3 +51,62 @@ In a scratch copy, `stet prove` still passed with all of these slips at once:
 - Clerks' tokens are taken for reception's, and reception's for clerks'.
 
 The committed program gets all of these right, but only tests would keep it so.
+
+## 2027-01-07, second review, of 8beb3f2
+One bug found.
+
+### Bug: putting the machine's zone right doesn't end `ERR date`
+This ran `main` in a simulation, with `TZ` unset and real zone files as the simulated machine's own.
+The clock is right throughout.
+
+**Input.** In Sydney, at 09:00 on 2027-03-02, `WALKIN lost` gives `OK 1`. The server is restarted
+with the machine's zone wrongly UTC, where it's still 03-01, so `WALKIN lost` rightly gets
+`ERR date`. The machine's zone is put back to Sydney, with the server still running. Half an hour
+later, on a new connection, reception sends `WALKIN lost`.
+
+**The right answer** is `OK 2`. README.md says to "check the machine's date and zone, and put them
+right. Once its date is the queue's again, work goes on by itself", and that times are in the
+machine's zone. It mentions no restart.
+
+**What it did.** `WALKIN lost`, `WAIT 1` and `NEWDAY 2027-03-02` all got `ERR date`, and the log
+said "the machine's date is 2027-03-01", which it no longer was. Each of these was tried next:
+- `NEWDAY 2027-03-01`, the date in the log, got `OK`, and party 1 was lost. That emptied an office
+  whose date was the machine's, against rule 11 in NOTES.md.
+- Left alone until 11:00, it took requests again, but in UTC. `APPOINTMENT 11:00 lost` was listed as
+  `early` and not `due`, `CALL` gave the walk-in ahead of it, and `DEFER 1 photo` gave `OK 00:30`.
+- After a restart, `WALKIN lost` gave `OK 2`. That's the way round.
+
+It can also happen with no `ERR date` to warn anyone. A server was started in UTC, and the machine
+was then set to Sydney. Two parties checked in at 10:50, and at 11:01 `QUEUE` gave `OK 0` and the
+next `WALKIN` got number 1 again. With Berlin instead, at 10:01 a walk-in was called ahead of a
+10:00 appointment.
+
+### What else was tried
+These all gave the right answers. They ran on the built server, except the one on `WAIT`.
+- `WHY`, which the first review only read by hand. 96,000 replies, over 150 random offices with
+  varied periods, matched a separate model word for word.
+- Whether `WAIT` comes true. In 300 random offices with bookings and unlike counters, the day was
+  played out by the real commands, and all 5,985 answers were right to the minute.
+- Daylight saving beginning and ending while the server runs, at 10:00 and at midnight.
+- Thousands of requests sent at once, half-closed connections, CR LF, lines of 1,023 to 1,025 bytes,
+  an HTTP request, and a flood after a line that closes the connection.
+- 50 desks asking for the largest `WAIT` or listing at once, 20 that stopped reading, 300 silent
+  strangers, and a log that nobody reads. Staff were still answered.
+- 120,000 parties in one day, in a steady 8 MB of memory. A data file that couldn't grow, after
+  which every confirmed booking was still there. SIGTERM, SIGINT and SIGHUP.
+- Odd periods, and a data folder that holds other files, is inside another, or is a broken link.
+
+### For the owner to decide
+These are beside the first review's seven.
+1. **Starting the server from another folder opens an empty office and book,** since `data` is a
+   relative path. `ARRIVE` of a saved booking got `ERR missing`, and number 1 was given again. Only
+   the log warns of it. With `DATA_THERE=1` it refused to start, but README.md doesn't mention that.
+2. **A booked party that's checked in by `APPOINTMENT` is counted twice.** README.md says that this
+   doesn't touch the book, but not what follows. The next walk-in's `WAIT` was 80 and not 40, and
+   was still 40 once the room was otherwise empty. The booking could then `ARRIVE` as well.
+3. **An empty line closes the connection,** with `ERR unknown`. Staff who type their requests have
+   to connect and send `AUTH` again after a stray Enter.
+4. **After the clock goes back by under a minute, commands and listings briefly disagree** (seen in
+   a simulation). After a step of 50 s, `QUEUE` listed an appointment as `early`, behind a walk-in,
+   but `CALL` gave the appointment. After a step back across midnight and an accepted `NEWDAY`, one
+   `WALKIN` got `OK 1` and the next got `ERR date`. A minute later it worked, and nobody was lost.
