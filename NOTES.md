@@ -1,10 +1,7 @@
 # Notes
 
 ## Open questions
-- May `CALL N` take an early arrival past a due appointment? Its ticket says "even if appointments
-  are waiting", but doesn't lift SPEC.md's rule on arriving early (rule 3), so that rule is kept.
-  A party whose appointment is still to come gets `ERR cannot_call` while a due one is waiting that
-  this counter could serve. So an urgent party that's early can be held up where a walk-in isn't.
+None.
 
 ## Rules that must always hold
 1. A party is called to only one counter at a time, and a counter has only one party.
