@@ -1,8 +1,10 @@
 // These tests run the real main on a simulated network, disk and clock.
 import tasks
 import time
+import tzdata
 import server/scenarios {
-  checkpoint, close, move_clock, power_loss, send_sigterm, set_disk_fault, start, wait, write_bytes,
+  checkpoint, close, move_clock, power_loss, remove_file, send_sigterm, set_disk_fault, start, wait,
+  write_bytes, write_file,
 }
 
 with scenarios
@@ -880,5 +882,112 @@ test "when clerks call one number at once, just one gets it, and nobody else is 
     replies = simulate(only: [], () => tasks.map(clerks, name => send(name, "CALL 2")))
     expect replies.sorted() == ["ERR not_waiting", "ERR not_waiting", "OK 2 lost"]
     expect whereabouts("after") == "2 called, 1 waiting, 3 waiting"
+  })
+}
+
+// ## The machine's zone
+
+const zone_file = "/etc/localtime"
+
+fn set_zone(name: Str) {
+  write_file(zone_file, tzdata.tzif(name) else panic("not a zone"))
+}
+
+// Sets the machine's clock to a time in UTC, such as "2027-03-02T09:00".
+fn set_clock(utc: Str) {
+  move_clock((time.parse("{utc}:00Z") else panic("not a time")) - Clock.now())
+}
+
+fn expect_replies(exchanges: [(Str, Str, Str)]) {
+  for (connection, line, reply) in exchanges {
+    expect (line, send(connection, line)) == (line, reply)
+  }
+}
+
+test "putting the machine's zone right ends ERR date, without a restart" {
+  with_server(() => {
+    set_clock("2027-03-01T22:00")  // It's 09:00 on the 2nd in Sydney.
+    set_zone("Australia/Sydney")
+    start([])
+    connect_reception("before")
+    expect send("before", "WALKIN lost") == "OK 1"
+
+    set_zone("UTC")
+    start([])
+    connect_reception("desk")
+    expect send("desk", "WALKIN lost") == "ERR date"
+
+    set_zone("Australia/Sydney")
+    expect_replies([
+      ("desk", "NEWDAY 2027-03-01", "ERR not_behind"),
+      ("desk", "WALKIN lost", "OK 2"),
+      ("desk", "QUEUE", "OK 2\n1 waiting walk_in lost\n2 waiting walk_in lost"),
+    ])
+  })
+}
+
+test "appointments and deadlines go by the machine's new zone, unless TZ chooses one" {
+  (settings, called, deadline): (List<Text>, Int, Str) = each(
+    ([], 2, "10:31"),
+    (["TZ=:/etc/localtime"], 2, "10:31"),
+    (["TZ=/etc/localtime"], 2, "10:31"),
+    (["TZ=UTC"], 1, "09:31"),
+    (["TZ="], 1, "09:31"),
+    (["TZ=TEST1"], 1, "08:31"),
+  )
+  with_server(() => {
+    set_clock("2027-03-02T09:01")
+    set_zone("UTC")
+    start(settings)
+    set_zone("Europe/Berlin")
+    connect_reception("desk")
+    connect_clerk("ann", "ann")
+    expect_replies([
+      ("desk", "WALKIN lost", "OK 1"),
+      ("desk", "APPOINTMENT 10:00 lost", "OK 2"),
+      ("ann", "SIGNIN 1 lost", "OK free"),
+      ("ann", "CALL", "OK {called} lost"),
+      ("ann", "DEFER {called} photo", "OK {deadline}"),
+    ])
+  })
+}
+
+// The last two would be read as zones if they were in TZ.
+const rubbish = ["", "rubbish", "TZif2", "UTC0", "rubbish5"]
+
+fn times_logged(since: scenarios.Checkpoint, text: Str) -> Int {
+  since.log_lines().count(line => line.contains(text))
+}
+
+test "a zone that can't be read leaves the last one in use, and is logged once each time it goes" {
+  contents = each([none] + rubbish.map(text => some(text)))
+  with_server(() => {
+    set_clock("2027-03-03T01:00")  // It's 17:00 on the 2nd in Los Angeles.
+    set_zone("America/Los_Angeles")
+    start([])
+    connect_reception("desk")
+    expect send("desk", "WALKIN lost") == "OK 1"
+
+    for number in 2..=3 {
+      since = checkpoint()
+      if contents is some(text) { write_file(zone_file, text) } else { remove_file(zone_file) }
+      expect send("desk", "WALKIN lost") == "OK {number}"
+      connect_reception("desk-{number}")
+      expect send("desk-{number}", "WHY {number}").contains("Walked in at 17:00.")
+
+      set_zone("America/Los_Angeles")
+      expect send("desk", "WHY 1").contains("Walked in at 17:00.")
+      expect times_logged(since, "zone can't be read") == 1
+    }
+  })
+}
+
+test "a machine that has never had a zone stays in UTC, and nothing is logged" {
+  with_server(() => {
+    since = checkpoint()
+    connect_reception("desk")
+    expect send("desk", "WALKIN lost") == "OK 1"
+    expect send("desk", "WHY 1").contains("Walked in at 09:00.")
+    expect not since.was_logged("zone")
   })
 }
