@@ -31,6 +31,7 @@ pub data TestOffice {
   policy: Policy = usual_policy,
   state: State = State.new(),
   now: Moment = Moment.epoch() + 9h,
+  time_zone: zone.Zone = zone.Zone.new_utc(),
 }
 
 // Returns an empty office, at 09:00 on this date.
@@ -55,7 +56,7 @@ pub fn TestOffice.clerk(edit self, name: Str, line: Str) -> Text { @send(:clerk,
 
 // Handles a request as talk.stet does. A rejected request's draft is discarded.
 fn TestOffice.send(edit self, role: Role, name: Str, line: Str) -> Text {
-  office = Office { policy: @policy, time_zone: zone.Zone.new_utc() }
+  office = Office { policy: @policy, time_zone: @time_zone }
   var draft = copy @state
   reply = {
     match protocol.parse(line, role) {

@@ -1,4 +1,5 @@
 // These tests run the real main on a simulated network, disk and clock.
+import sim
 import tasks
 import time
 import tzdata
@@ -6,6 +7,8 @@ import server/scenarios {
   checkpoint, close, move_clock, power_loss, remove_file, send_sigterm, set_disk_fault, start, wait,
   write_bytes, write_file,
 }
+import ./helpers { TestOffice }
+import ./parties { Number }
 
 with scenarios
 
@@ -990,4 +993,75 @@ test "a machine that has never had a zone stays in UTC, and nothing is logged" {
     expect send("desk", "WHY 1").contains("Walked in at 09:00.")
     expect not since.was_logged("zone")
   })
+}
+
+// Their dates differ for much of the day, and some change their clocks in March or April.
+const zone_names = [
+  "UTC", "Australia/Sydney", "America/Los_Angeles", "Europe/Berlin", "Asia/Kolkata",
+]
+
+// Changes the machine's zone or clock, or neither. `office` is given the zone if it can be read.
+fn disturb_machine(edit office: TestOffice) {
+  name = sim.one_of(zone_names)
+  match Sim.below(12) {
+    0..=2 => {
+      set_zone(name)
+      office.time_zone = tzdata.load(name) else panic("not a zone")
+    }
+    3 => remove_file(zone_file)
+    4 => write_file(zone_file, sim.one_of(rubbish))
+    5 => {
+      whole = tzdata.tzif(name) else panic("not a zone")
+      write_file(zone_file, whole[..Sim.below(whole.size)])  // It's still being copied.
+    }
+    6 => move_clock(sim.one_of([-1h, 20m, 1h, 5h, 24h * 30]))
+    else => {}
+  }
+}
+
+// Returns a request that depends on the date or the time, and whether it's a clerk's.
+fn some_timed_request(office: TestOffice) -> (Text, Bool) {
+  today = office.time_zone.format("%F", Clock.now())
+  soon = office.time_zone.format("%H:%M", Clock.now() + sim.one_of([-15m, 0m, 5m, 1h]))
+  number = 1 + Sim.below(office.state.last_number + 1)
+  held = office.state.party_at(1)?.0 else Number(number)
+  if Sim.below(3) == 0 {
+    return (sim.one_of(["SIGNIN 1 lost", "CALL", "DEFER {held} photo"]), true)
+  }
+
+  line = sim.one_of([
+    "WALKIN lost",
+    "APPOINTMENT {soon} lost",
+    "BOOK B{number} {today} {soon} lost",
+    "ARRIVE B{number}",
+    "RETURN {number}",
+    "NEWDAY {today}",
+    "QUEUE",
+    "BOOKINGS",
+    "WHY {number}",
+    "WAIT {number}",
+  ])
+  (line, false)
+}
+
+// A TestOffice remembers nothing but what's saved, so it's like a server that has just started.
+test "however the zone and clock change, a running server replies as one that has just started" {
+  set_time_limit(120s)
+  with_server(() => simulate(only: [], () => {
+    var office = TestOffice {}
+    connect_reception("desk")
+    connect_clerk("ann", "ann")
+    for _ in 0..40 {
+      if Sim.below(8) == 0 {
+        close("desk")
+        connect_reception("desk")
+      }
+
+      disturb_machine(edit office)
+      (line, is_clerks) = some_timed_request(office)
+      office.now = Clock.now()
+      expected = if is_clerks { office.clerk("ann", line) } else { office.reception(line) }
+      expect_replies([(if is_clerks { "ann" } else { "desk" }, line, expected)])
+    }
+  }))
 }
