@@ -1,14 +1,17 @@
 # Notes
 
 ## Open questions
-None.
+- Should the server refuse to start if the machine's zone is missing? Starting was to stay as it is,
+  so it takes UTC, and if that's a later date, the office is emptied. So rule 21 only holds until a
+  restart.
 
 ## Rules that must always hold
 1. A party is called to only one counter at a time, and a counter has only one party.
 2. A party is only called to a counter that handles all of its members' needs.
 3. Arriving early never puts anyone ahead of an appointment that's already due, even by `CALL N`.
 4. A deferred party that returns in time keeps its original priority. It's never given a deadline
-   that's after midnight. Only an accepted `NEWDAY` may begin a new day before one.
+   that's after midnight. Only an accepted `NEWDAY`, or moving the machine's clock or zone to a
+   later date, may begin a new day before one.
 5. A clerk is never told that nobody is waiting while someone whom they can serve is.
 6. Nobody loses their number or their place because a connection drops or the server restarts.
 7. Only the office's staff can see or change the queue, only reception can see or edit the book,
@@ -29,6 +32,9 @@ None.
 18. Being called by number doesn't change a party's priority, so if it goes back to the queue, it
     has the place that it would have had after a plain `CALL`.
 19. Plain `CALL` always goes by the queue's order, whoever has been called by number.
+20. A running server goes by the same date and time as one that has just been started, whenever the
+    machine's zone can be read.
+21. A zone that can't be read never costs anyone their place.
 
 ## Other rules
 - The office is never open at midnight. So it's emptied then even of a party that's being served,
@@ -46,4 +52,8 @@ None.
 - A party may be deferred any number of times, and has a new deadline each time.
 - A party that has lost its priority by returning late doesn't get it back.
 - If a clock change repeats or skips an appointment's time, it's read as the later one.
+- `TZ=/etc/localtime`, with or without a leading colon, follows the machine's zone. If `TZ` names a
+  zone, that one's file is read for each request too.
+- A zone that can't be read is logged once each time that it goes. A machine that has had no zone
+  since the server started is in UTC, and that isn't logged.
 - After a failed sync, commands get `ERR down` while the disk fails, even if the date is behind.

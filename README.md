@@ -13,8 +13,12 @@ book are saved on disk.
     tmp/main --listen 127.0.0.1:7000
 
 For real use, make each token with `openssl rand -hex 16`. If any is under 16 bytes, the server
-exits with code 2. Connections aren't encrypted, so keep them on the office's own network. Times are
-in the machine's zone, or the one in `TZ`.
+exits with code 2. Connections aren't encrypted, so keep them on the office's own network.
+
+Times are in the machine's zone, or the one in `TZ`. It's read for each request, so changing the
+machine's zone needs no restart. If the zone goes missing or can't be read, the server keeps the
+last one that it read, and logs that once. Mend it before you restart the server, which starts in
+UTC if the zone is missing, and doesn't start if it's damaged.
 
 | Option | Default | |
 |-|-|-|
@@ -294,6 +298,7 @@ And these are proved of every connection:
 - Estimates, and the rest of `WHY`, `QUEUE` and `BOOKINGS`, which that model covers too.
 - When the book or a date is full, and that the booking that's dropped is the first.
 - Local dates and times, and that midnight closes the counters.
+- That each request goes by the machine's zone as it is then, or the last one that could be read.
 - That commands are given the machine's time, that `WAIT`, `WHY` and `BOOKINGS` are refused while
   its date is behind, and that the log gives both dates.
 - That only the right tokens are accepted, each with its own name and role, and that the server

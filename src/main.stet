@@ -3,10 +3,9 @@ import cli
 import net
 import system
 import tasks
-import zone
 import server/listener
 import server/saved_state
-import ./office { Office }
+import ./local_zone { LastZone, LocalZone }
 import ./policy { Period, Policy }
 import ./staff { Roster }
 import ./state { database }
@@ -36,21 +35,22 @@ fn main() {
     family_head_start: options.family_head_start,
   }
 
-  office = Office { policy, time_zone: zone.local(system.time_zone()) }
+  last_zone = LastZone.at_start()
   roster = Roster.from_env()
   data: Path = options.data?.path() else "data"
-  with saved_state.Store = database.open_in(data, saved_state.Options {}) {
-    database.upkeep().run(() => serve(options.listen, office, roster))
+  with LocalZone = take last_zone,
+      saved_state.Store = database.open_in(data, saved_state.Options {}) {
+    database.upkeep().run(() => serve(options.listen, policy, roster))
   }
 }
 
-fn serve(address: net.Address, office: Office, roster: Roster) {
+fn serve(address: net.Address, policy: Policy, roster: Roster) {
   has_listened = listener.serve(
     address.host,
     address.port,
     talk.options,
     port => Console.line("listening on {address.line_with_port(port)}"),
-    connection => talk.handle_connection(edit connection, office, roster),
+    connection => talk.handle_connection(edit connection, policy, roster),
     talk.send_goodbye,
   )
   if not has_listened { tasks.quit(1) }

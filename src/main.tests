@@ -935,7 +935,7 @@ test "appointments and deadlines go by the machine's new zone, unless TZ chooses
     (["TZ=:/etc/localtime"], 2, "10:31"),
     (["TZ=/etc/localtime"], 2, "10:31"),
     (["TZ=UTC"], 1, "09:31"),
-    (["TZ="], 1, "09:31"),
+    (["TZ=:"], 1, "09:31"),
     (["TZ=TEST1"], 1, "08:31"),
   )
   with_server(() => {
@@ -1064,4 +1064,24 @@ test "however the zone and clock change, a running server replies as one that ha
       expect_replies([(if is_clerks { "ann" } else { "desk" }, line, expected)])
     }
   }))
+}
+
+test "the server starts in UTC if the machine's zone is missing, and not at all if it's damaged" {
+  with_server(() => {
+    set_zone("Europe/Berlin")
+    start([])
+    connect_reception("desk")
+    expect send("desk", "WALKIN lost") == "OK 1"
+    send_sigterm()
+
+    write_file(zone_file, "rubbish")
+    since = checkpoint()
+    start([])
+    expect since.exit_codes() == [1]
+
+    remove_file(zone_file)
+    start([])
+    connect_reception("after")
+    expect send("after", "WHY 1").contains("Walked in at 09:00.")
+  })
 }

@@ -187,7 +187,7 @@ pub fn State.check_date(self, today: time.Date) {
 pub fn State.move_to(edit self, today: time.Date, day_end: Moment) {
   @check_date(today)
   if @is_stale(today) { @begin_day(today) }
-  @day_end = day_end  // This can change during a day, if the server is restarted in another zone.
+  @day_end = day_end  // This can change during a day, if the machine's zone does.
 }
 
 // Empties the office and takes its date back to the machine's, if reception confirms that one.

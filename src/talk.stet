@@ -6,7 +6,9 @@ import server/listener
 import server/rules
 import server/saved_state
 import ./commands
+import ./local_zone
 import ./office { Office }
+import ./policy { Policy }
 import ./protocol
 import ./queries
 import ./rejection { Rejection, WrongDate }
@@ -20,7 +22,7 @@ pub const options: listener.Options = listener.Options {
   shutdown_timeout: 4s,
 }
 
-pub fn handle_connection(edit connection: listener.Connection, office: Office, roster: Roster) {
+pub fn handle_connection(edit connection: listener.Connection, policy: Policy, roster: Roster) {
   // Nothing reads or changes the queue until a token has been accepted, so no reply to a stranger
   // can depend on it.
   claim never uses saved_state.Store except [respond]
@@ -43,6 +45,7 @@ pub fn handle_connection(edit connection: listener.Connection, office: Office, r
     connection.mark_idle()  // A shutdown doesn't wait for a connection that is between requests.
     line = connection.read_line(max_line_size)
     connection.flush()  // Or the last reply could be held back until this request had run.
+    office = Office { policy, time_zone: local_zone.current() }
     reply = respond(office, caller, line) catch e {
       match e {
         // The client may be speaking another protocol, so its later lines mustn't run as commands.
