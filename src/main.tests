@@ -1085,3 +1085,38 @@ test "the server starts in UTC if the machine's zone is missing, and not at all 
     expect send("after", "WHY 1").contains("Walked in at 09:00.")
   })
 }
+
+test "after the clock goes back a few seconds, CALL goes by the same time as QUEUE" {
+  with_server(() => {
+    set_clock("2027-03-02T09:55")
+    move_clock(10s)
+    connect_reception("desk")
+    connect_clerk("ann", "ann")
+    expect_replies([
+      ("desk", "APPOINTMENT 10:00 lost", "OK 1"),
+      ("desk", "WALKIN lost", "OK 2"),
+      ("ann", "SIGNIN 1 lost", "OK free"),
+    ])
+
+    move_clock(-50s)
+    expect_replies([
+      ("desk", "QUEUE", "OK 2\n2 waiting walk_in lost\n1 waiting early lost"),
+      ("ann", "CALL", "OK 2 lost"),
+    ])
+  })
+}
+
+test "after the clock goes back a few seconds to before midnight, NEWDAY lets work go on" {
+  with_server(() => {
+    set_clock("2027-03-02T00:00")
+    connect_reception("desk")
+    expect send("desk", "WALKIN lost") == "OK 1"
+
+    move_clock(-30s)
+    expect_replies([
+      ("desk", "NEWDAY 2027-03-01", "OK"),
+      ("desk", "WALKIN lost", "OK 1"),
+      ("desk", "WALKIN lost", "OK 2"),
+    ])
+  })
+}
