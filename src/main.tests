@@ -1015,6 +1015,7 @@ fn disturb_machine(edit office: TestOffice) {
       write_file(zone_file, whole[..Sim.below(whole.size)])  // It's still being copied.
     }
     6 => move_clock(sim.one_of([-1h, 20m, 1h, 5h, 24h * 30]))
+    7..=8 => move_clock(1s * (Sim.below(120) - 70))
     else => {}
   }
 }
