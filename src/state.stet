@@ -18,6 +18,7 @@ pub const max_bookings_per_date = 500
 pub type State {
   pub readonly day: time.Date = time.Date { year: 1970, month: 1, day: 1 },
   pub readonly day_end: Moment = Moment.epoch() + 24h - 1ms,  // The rules don't know the zone.
+  clock_lag: Duration = 0s,  // This gives the rules the command's time. See `follow_clock`.
   pub readonly last_number: Int = 0,
   pub readonly last_to_leave: Number? = none,  // This lets the rules tell leaving from being lost.
   pub readonly parties: store.Table<Number, Party> = store.Table(),
@@ -37,7 +38,7 @@ pub State is store.Tables
 pub State is saved_state.Stored {
   // This runs after every command, and nothing is saved if a rule is broken.
   fn rules(before: State, after: State, edit tx: saved_state.Tx) {
-    now: Moment = tx.now
+    now: Moment = tx.now - after.clock_lag
 
     kept_counter = tx.keeps_rule(
       "a party that's at one counter isn't called to another",
@@ -181,6 +182,14 @@ pub fn State.is_stale(self, today: time.Date) -> Bool { today > @day }
 // Fails if the machine's date is behind the queue's, since there's no telling which one is true.
 pub fn State.check_date(self, today: time.Date) {
   if today < @day { fail WrongDate { machine: today, queue: @day } }
+}
+
+// Returns the time that a command goes by. The store's own time stands still if the clock goes back
+// by under a minute, so the command and the rules go by the clock instead.
+pub fn State.follow_clock(edit self, clock: Moment, store_time: Moment) -> Moment {
+  now = min(clock, store_time)
+  @clock_lag = store_time - now
+  now
 }
 
 // Empties the office on a new day, or yesterday's appointments would head the queue.

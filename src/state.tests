@@ -102,6 +102,15 @@ test "a party that's back late counts from now, and from no other time" {
   expect not is_allowed(away, late, party => { party.priority = :walk_in(:returned_late, late) })
 }
 
+test "the rules go by the clock, if that's behind the store's time" {
+  (clock, is_saved) = each((deadline, true), (deadline + 1ms, false), (deadline + 1m, false))
+  store_time = deadline + 30s
+  expect is_saved == allows(office_with(away), store_time, state => {
+    _ = state.follow_clock(clock, store_time)
+    expect state.parties.update(Number(1), party => { party.status = :waiting })
+  })
+}
+
 test "a deadline can't move" {
   expect not is_allowed(away, booked, party => {
     party.status = :away(:photo, deadline + each(-1ms, 1ms))

@@ -92,9 +92,7 @@ fn respond(office: Office, caller: Staff, line: [u8]) -> Text {
         else fail listener.EndReason.aborted
     }
     :command(command) => database.change(rules.no_caller(), (state, tx) => {
-      // tx.now stands still if the clock goes back by under a minute, which can hide a wrong date.
-      clock = Clock.now()
-      now: Moment = if office.date(clock) < state.day { clock } else { tx.now }
+      now = state.follow_clock(Clock.now(), tx.now)
       commands.run(edit state, office, caller.name, command, now)
     })
   }
