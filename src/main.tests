@@ -1121,3 +1121,55 @@ test "after the clock goes back a few seconds to before midnight, NEWDAY lets wo
     ])
   })
 }
+
+// ## Who is removed when the office is emptied
+
+// Returns the lines that say that the office was emptied, or who was in it.
+fn removals_logged(since: scenarios.Checkpoint) -> List<Text> {
+  since.log_lines().filter(line => line.contains("emptied") or line.contains("party"))
+}
+
+test "a date that jumps ahead logs who was removed, once a command has emptied the office" {
+  with_server(() => {
+    set_date("2027-01-07")
+    connect_reception("desk")
+    connect_clerk("ann", "ann")
+    since = checkpoint()
+    expect send("desk", "WALKIN lost") == "OK 1"
+    expect send("desk", "APPOINTMENT 09:30 renewal child") == "OK 2"
+
+    set_date("2027-01-08")
+    expect_replies([("desk", "QUEUE", "OK 0"), ("ann", "CALL", "ERR closed")])
+    expect removals_logged(since) == []
+    expect send("ann", "SIGNIN 1 lost") == "OK free"
+    expect removals_logged(since) == [
+      "emptied the office: the queue's date was 2027-01-07, and the machine's was 2027-01-08",
+      "removed party 1, lost, a walk-in from 09:00",
+      `removed party 2, "renewal child", with an appointment at 09:30`,
+    ]
+
+    // This closes Ann's counter, but removes nobody. A restart doesn't repeat the lines.
+    later = checkpoint()
+    set_date("2027-01-07")
+    expect send("desk", "NEWDAY 2027-01-07") == "OK"
+    start([])
+    expect whereabouts("after") == ""
+    expect removals_logged(later) == []
+  })
+}
+
+test "NEWDAY logs who was removed" {
+  with_server(() => {
+    set_date("2027-01-08")
+    connect_reception("desk")
+    expect send("desk", "WALKIN urgent") == "OK 1"
+
+    set_date("2027-01-07")
+    since = checkpoint()
+    expect send("desk", "NEWDAY 2027-01-07") == "OK"
+    expect removals_logged(since) == [
+      "emptied the office: the queue's date was 2027-01-08, and the machine's was 2027-01-07",
+      "removed party 1, urgent, a walk-in from 09:00",
+    ]
+  })
+}
