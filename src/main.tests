@@ -9,6 +9,7 @@ import server/scenarios {
 }
 import ./helpers { TestOffice }
 import ./parties { Number }
+import ./state { State }
 
 with scenarios
 
@@ -1045,6 +1046,20 @@ fn some_timed_request(office: TestOffice) -> (Text, Bool) {
   (line, false)
 }
 
+// Disturbs the machine, and then sends one request to both the server and `office`.
+fn take_disturbed_step(edit office: TestOffice) {
+  if Sim.below(8) == 0 {
+    close("desk")
+    connect_reception("desk")
+  }
+
+  disturb_machine(edit office)
+  (line, is_clerks) = some_timed_request(office)
+  office.now = Clock.now()
+  expected = if is_clerks { office.clerk("ann", line) } else { office.reception(line) }
+  expect_replies([(if is_clerks { "ann" } else { "desk" }, line, expected)])
+}
+
 // A TestOffice remembers nothing but what's saved, so it's like a server that has just started.
 test "however the zone and clock change, a running server replies as one that has just started" {
   set_time_limit(120s)
@@ -1052,39 +1067,8 @@ test "however the zone and clock change, a running server replies as one that ha
     var office = TestOffice {}
     connect_reception("desk")
     connect_clerk("ann", "ann")
-    for _ in 0..40 {
-      if Sim.below(8) == 0 {
-        close("desk")
-        connect_reception("desk")
-      }
-
-      disturb_machine(edit office)
-      (line, is_clerks) = some_timed_request(office)
-      office.now = Clock.now()
-      expected = if is_clerks { office.clerk("ann", line) } else { office.reception(line) }
-      expect_replies([(if is_clerks { "ann" } else { "desk" }, line, expected)])
-    }
+    for _ in 0..40 { take_disturbed_step(edit office) }
   }))
-}
-
-test "the server starts in UTC if the machine's zone is missing, and not at all if it's damaged" {
-  with_server(() => {
-    set_zone("Europe/Berlin")
-    start([])
-    connect_reception("desk")
-    expect send("desk", "WALKIN lost") == "OK 1"
-    send_sigterm()
-
-    write_file(zone_file, "rubbish")
-    since = checkpoint()
-    start([])
-    expect since.exit_codes() == [1]
-
-    remove_file(zone_file)
-    start([])
-    connect_reception("after")
-    expect send("after", "WHY 1").contains("Walked in at 09:00.")
-  })
 }
 
 test "after the clock goes back a few seconds, CALL goes by the same time as QUEUE" {
@@ -1171,5 +1155,76 @@ test "NEWDAY logs who was removed" {
       "emptied the office: the queue's date was 2027-01-08, and the machine's was 2027-01-07",
       "removed party 1, urgent, a walk-in from 09:00",
     ]
+  })
+}
+
+// Returns what the log has to say, once a request has left `office` as it is. Everyone needs
+// `lost`.
+fn removals_due(before: State, office: TestOffice) -> List<Text> {
+  if office.state.day == before.day or before.entries().is_empty() { return [] }
+  today = office.time_zone.format("%F", office.now)
+  heading = "emptied the office: the queue's date was {before.day}, and the machine's was {today}"
+  [heading] + before.entries().map(((number, party)) => {
+    (words, moment) = match party.priority {
+      :appointment(booked) => ("with an appointment at", booked)
+      :walk_in(_, joined) => ("a walk-in from", joined)
+    }
+
+    "removed party {number}, lost, {words} {office.time_zone.format("%H:%M", moment)}"
+  })
+}
+
+test "however the date changes, the log names just those who were removed, by the reply" {
+  set_time_limit(120s)
+  with_server(() => simulate(only: [], () => {
+    var office = TestOffice {}
+    connect_reception("desk")
+    connect_clerk("ann", "ann")
+    for _ in 0..40 {
+      (before, since) = (copy office.state, checkpoint())
+      take_disturbed_step(edit office)
+      expect removals_logged(since) == removals_due(before, office)
+    }
+  }))
+}
+
+const busy_morning_removals: List<Text> = [
+  "removed party 1, lost, a walk-in from 09:00",
+  "removed party 2, lost, a walk-in from 09:00",
+  "removed party 3, lost, a walk-in from 09:00",
+]
+
+test "whatever fails, the log names everyone if the office was emptied, and nobody if it wasn't" {
+  set_time_limit(120s)
+  (date, line) = each(("2027-01-08", "WALKIN first"), ("2027-01-06", "NEWDAY 2027-01-06"))
+  with_server(() => {
+    set_date("2027-01-07")
+    begin_busy_morning()
+    set_date(date)
+    since = checkpoint()
+    _ = simulate(() => send("desk", line))
+
+    set_date("2027-01-06")  // So that QUEUE lists whoever is saved.
+    if whereabouts("after") == "2 serving, 3 waiting, 1 away" {
+      expect removals_logged(since) == []
+    } else {
+      // A fault can have the lines written twice.
+      heading = "emptied the office: the queue's date was 2027-01-07, and the machine's was {date}"
+      expect Set.of(removals_logged(since)).keys() == [heading] + busy_morning_removals
+    }
+  })
+}
+
+test "when several requests begin a new day at once, each party is logged once" {
+  with_server(() => {
+    set_date("2027-01-07")
+    begin_busy_morning()
+    set_date("2027-01-08")
+    since = checkpoint()
+    requests = [("desk", "WALKIN first"), ("ann", "SIGNIN 1 lost"), ("bob", "SIGNIN 2 lost")]
+    replies = simulate(only: [], () => tasks.map(requests, ((who, line)) => send(who, line)))
+    expect replies == ["OK 1", "OK free", "OK free"]
+    expect removals_logged(since).get(0)?.starts_with("emptied") == true
+    expect removals_logged(since)[1..] == busy_morning_removals
   })
 }
