@@ -35,6 +35,8 @@
 20. A running server goes by the same date and time as one that has just been started, whenever the
     machine's zone can be read.
 21. A zone that can't be read never costs anyone their place.
+22. Nobody is removed by a new day or `NEWDAY` without the log saying who, even after a crash, and
+    the log names nobody who wasn't removed.
 
 ## Other rules
 - The office is never open at midnight. So it's emptied then even of a party that's being served,
@@ -56,4 +58,5 @@
   zone, that one's file is read for each request too.
 - A zone that can't be read is logged once each time that it goes. A machine that has had no zone
   since the server started is in UTC, and that isn't logged.
+- A party that came late for its appointment, or returned late, is logged as a walk-in from then.
 - After a failed sync, commands get `ERR down` while the disk fails, even if the date is behind.

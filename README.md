@@ -206,7 +206,7 @@ queue's again, work goes on by itself, with every party and counter as it was.
 
 If the machine is right and the queue's date is ahead, have reception send `NEWDAY` with today's
 true date. That empties the office just as midnight does, even of parties whose deadlines haven't
-come, so note what `QUEUE` shows first. Then clerks sign in again, and parties check in again.
+come. Then clerks sign in again, and parties check in again.
 `NEWDAY` gets `ERR not_behind` if the machine's date isn't earlier than the queue's, and otherwise
 `ERR date` if the date given isn't the machine's.
 
@@ -214,6 +214,20 @@ A date that jumps ahead looks like a new day, so it still empties the office. Th
 and a booking that was `here` is `left`, so it can `ARRIVE` again. But if the book is full, each new
 `BOOK` meanwhile drops a booking whose date only looks past. A wrong time within the same date isn't
 noticed.
+
+## Who was removed
+Whenever a new day or `NEWDAY` removes parties, the log (standard error) says who they were, so that
+reception can check them in again. Times are in the zone that's in use as the lines are written.
+
+    emptied the office: the queue's date was 2027-01-07, and the machine's was 2027-01-08
+    removed party 1, lost, a walk-in from 09:00
+    removed party 2, "renewal child", with an appointment at 09:30
+
+A new day removes them at its first accepted command. Until then nothing is logged, and though
+`QUEUE` lists nobody, putting the date back still restores everyone.
+
+If a crash or a failed disk gets in the way, the lines are written at the next request, and may be
+repeated. Send the log to a file, since a pipe that isn't being read can lose lines.
 
 ## What's proved
 The proofs take the library's store to work as its authors say, and don't rule out a panic. They
@@ -301,6 +315,7 @@ And these are proved of every connection:
 - That each request goes by the machine's zone as it is then, or the last one that could be read.
 - That commands are given the machine's time, that `WAIT`, `WHY` and `BOOKINGS` are refused while
   its date is behind, and that the log gives both dates.
+- That the log names just the parties that a new day or `NEWDAY` removed, even after a crash.
 - That only the right tokens are accepted, each with its own name and role, and that the server
   doesn't start with a short one.
 - That what was confirmed survives a dropped connection, a crash or a power failure, and that staff

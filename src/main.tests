@@ -1228,3 +1228,61 @@ test "when several requests begin a new day at once, each party is logged once" 
     expect removals_logged(since)[1..] == busy_morning_removals
   })
 }
+
+test "a NEWDAY that isn't saved logs nobody, and one that's sent again logs everyone" {
+  fault: scenarios.DiskFault = each(scenarios.DiskFault.full, scenarios.DiskFault.error)
+  with_server(() => {
+    set_date("2027-01-07")
+    begin_busy_morning()
+    set_date("2027-01-06")
+    since = checkpoint()
+    set_disk_fault(fault)
+    expect hangs_up("desk", "NEWDAY 2027-01-06", "ERR down")
+    expect whereabouts("meanwhile") == "2 serving, 3 waiting, 1 away"
+    expect removals_logged(since) == []
+
+    set_disk_fault(:ok)
+    expect send("meanwhile", "NEWDAY 2027-01-06") == "OK"
+    expect removals_logged(since)[1..] == busy_morning_removals
+  })
+}
+
+test "a disk that fails just after the office is emptied stops neither the reply nor the log" {
+  with_server(() => {
+    set_date("2027-01-07")
+    begin_busy_morning()
+    set_date("2027-01-08")
+    since = checkpoint()
+    set_disk_fault(:error_after(1))
+    expect send("desk", "WALKIN first") == "OK 1"
+    expect removals_logged(since)[1..] == busy_morning_removals
+    expect send("desk", "QUEUE") == "OK 1\n1 waiting walk_in first"
+  })
+}
+
+test "the log names every kind of party, by number" {
+  with_server(() => {
+    begin_with_a_book()
+    connect_clerk("ann", "ann")
+    for line in ["WALKIN first", "WALKIN first+urgent child", "ARRIVE B2 renewal"] {
+      expect send("desk", line).starts_with("OK")
+    }
+
+    for line in ["SIGNIN 1 first+renewal", "CALL", "DEFER 1 photo", "CALL"] {
+      expect send("ann", line).starts_with("OK")
+    }
+
+    move_clock(40m)
+    expect_replies([("desk", "ARRIVE C3", "OK 4 late"), ("desk", "RETURN 1", "OK late")])
+    set_date("2027-01-09")
+    since = checkpoint()
+    expect send("desk", "CANCEL B2") == "OK"
+    expect removals_logged(since) == [
+      "emptied the office: the queue's date was 2027-01-07, and the machine's was 2027-01-09",
+      "removed party 1, first, a walk-in from 09:40",
+      `removed party 2, "first+urgent child", a walk-in from 09:00`,
+      "removed party 3, renewal, with an appointment at 09:30",
+      "removed party 4, lost, a walk-in from 09:40",
+    ]
+  })
+}

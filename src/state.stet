@@ -9,6 +9,7 @@ import ./parties { Deferral, Number, Party }
 import ./policy { Policy, Priority }
 import ./queue { Entry }
 import ./rejection { Rejection, WrongDate }
+import ./removals { Removal }
 import ./services { Members, Service }
 
 pub const max_parties = 1_000
@@ -25,6 +26,7 @@ pub type State {
   pub readonly counters: store.Table<CounterId, Counter> = store.Table(),
   pub readonly bookings: store.Table<Reference, Booking, store.InMemory, BookingIndexes> =
     store.Table(),
+  pub readonly unlogged: List<Removal> = [],  // This is saved, so that a crash can't skip the log.
 }
 
 pub data BookingIndexes { date: store.Index<time.Date> }
@@ -207,12 +209,18 @@ pub fn State.go_back_to(edit self, today: time.Date, true_date: time.Date) {
 }
 
 fn State.begin_day(edit self, today: time.Date) {
+  if @parties.size() > 0 {
+    @unlogged.push(Removal { queue_date: @day, machine_date: today, parties: @entries() })
+  }
+
   @day = today
   @last_number = 0
   @last_to_leave = none
   @parties.clear()
   @counters.clear()
 }
+
+pub fn State.take_unlogged(edit self) -> List<Removal> { replace(edit @unlogged, []) }
 
 // ## Terms for claims
 

@@ -84,17 +84,35 @@ fn respond(office: Office, caller: Staff, line: [u8]) -> Text {
 
   claim before queries.answer(_, _, _, _) { caller.role is :reception }
 
-  match protocol.parse(line, caller.role) {
+  request = protocol.parse(line, caller.role)
+  log_removals(office)  // A crash or a failed disk may have left some.
+  match request {
     :query(query) => {
       // An estimate for a full room and book can take a second, and clerks shouldn't wait for it.
       (saved, now) = (database.state(), Clock.now())
       cores.compute(() => queries.answer(saved, office, query, now))
         else fail listener.EndReason.aborted
     }
-    :command(command) => database.change(rules.no_caller(), (state, tx) => {
-      now = state.follow_clock(Clock.now(), tx.now)
-      commands.run(edit state, office, caller.name, command, now)
-    })
+    :command(command) => {
+      reply = database.change(rules.no_caller(), (state, tx) => {
+        now = state.follow_clock(Clock.now(), tx.now)
+        commands.run(edit state, office, caller.name, command, now)
+      })
+
+      log_removals(office)
+      reply
+    }
+  }
+}
+
+// A removal is logged after it has been saved, and before it's forgotten. So a fault can have it
+// logged twice, but can't lose it or make one up.
+fn log_removals(office: Office) {
+  if database.state().unlogged.is_empty() { return }
+  database.change(rules.no_caller(), (state, _) => {
+    for removal in state.take_unlogged() { removal.log(office) }
+  }) catch failure {
+    Log.line("can't save a change: {failure}")
   }
 }
 
