@@ -37,6 +37,7 @@
 21. A zone that can't be read never costs anyone their place.
 22. Nobody is removed by a new day or `NEWDAY` without the log saying who, even after a crash, and
     the log names nobody who wasn't removed.
+23. A party that's in the office keeps the instants that it was given, if the clock or zone changes.
 
 ## Other rules
 - The office is never open at midnight. So it's emptied then even of a party that's being served,

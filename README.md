@@ -202,7 +202,17 @@ the log gives both dates. `QUEUE` still lists everyone, but its bands and order 
 clock.
 
 On `ERR date`, first check the machine's date and zone, and put them right. Once its date is the
-queue's again, work goes on by itself, with every party and counter as it was.
+queue's again, work goes on by itself, with every party and counter still there.
+
+**Putting the clock or the zone right doesn't correct the times of parties that are in the office.**
+Each keeps the instants that it was given, for its appointment, its arrival and any deadline.
+- If the zone goes back an hour, an 11:00 appointment that has checked in becomes a 10:00 one. Send
+  `LEAVE`, and check it in again.
+- If a fast clock is put back, new walk-ins can go ahead of earlier ones. A clerk can call one who
+  has been passed with `CALL N`.
+
+**A correction to a later date empties the office,** whether it's to the clock or the zone. Check
+the parties in again from the log (see "Who was removed"), whose times have the same limit.
 
 If the machine is right and the queue's date is ahead, have reception send `NEWDAY` with today's
 true date. That empties the office just as midnight does, even of parties whose deadlines haven't

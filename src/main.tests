@@ -1286,3 +1286,50 @@ test "the log names every kind of party, by number" {
     ]
   })
 }
+
+// ## What README.md says to do after a correction
+
+test "an appointment keeps its instant when the zone is put right, until it's checked in again" {
+  check_in = each("APPOINTMENT 11:00 lost", "ARRIVE A")
+  with_server(() => {
+    set_clock("2027-03-02T09:00")
+    set_zone("Europe/Berlin")
+    start([])
+    connect_reception("desk")
+    expect_replies([("desk", "BOOK A 2027-03-02 11:00 lost", "OK"), ("desk", check_in, "OK 1")])
+
+    set_zone("UTC")
+    expect send("desk", "WHY 1").contains("their 10:00 appointment")
+    expect_replies([("desk", "LEAVE 1", "OK"), ("desk", check_in, "OK 2")])
+    expect send("desk", "WHY 2").contains("their 11:00 appointment")
+  })
+}
+
+test "a walk-in who is passed when a fast clock is put right can be called by number" {
+  with_server(() => {
+    connect_reception("desk")
+    connect_clerk("ann", "ann")
+    for number in 1..=2 { expect send("desk", "WALKIN lost") == "OK {number}" }
+
+    move_clock(-1h)
+    expect send("desk", "WALKIN lost") == "OK 3"
+    expect whereabouts("after") == "3 waiting, 1 waiting, 2 waiting"
+    expect_replies([("ann", "SIGNIN 1 lost", "OK free"), ("ann", "CALL 1", "OK 1 lost")])
+  })
+}
+
+test "putting the zone right empties the office if that makes the date later" {
+  with_server(() => {
+    set_clock("2027-03-01T22:00")
+    connect_reception("desk")
+    expect send("desk", "WALKIN lost") == "OK 1"
+
+    set_zone("Australia/Sydney")
+    since = checkpoint()
+    expect send("desk", "WALKIN first") == "OK 1"
+    expect removals_logged(since) == [
+      "emptied the office: the queue's date was 2027-03-01, and the machine's was 2027-03-02",
+      "removed party 1, lost, a walk-in from 09:00",
+    ]
+  })
+}
