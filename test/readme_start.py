@@ -1,0 +1,75 @@
+#!/usr/bin/env python3
+"""Starts the built server by README.md's own commands for real use, from different folders.
+
+The test runner sets PROGRAM and PORT.
+"""
+import contextlib
+import os
+import re
+import signal
+import socket
+import subprocess
+import time
+from pathlib import Path
+
+PORT = int(os.environ["PORT"])
+HOME = Path("a home").resolve()
+README = (Path(__file__).resolve().parent.parent / "README.md").read_text()
+
+# The last block of commands that starts the server is for later starts, and any before it is for
+# the first.
+STARTS = [block for block in re.findall(r"(?:^    .*\n)+", README, re.M) if "--listen" in block]
+FIRST_START, LATER_START = STARTS[-2:][0], STARTS[-1]
+
+# A zone in which it's about noon, so that the day can't end during the test.
+STARTED = time.time()
+HOURS_SINCE_NOON = time.gmtime(STARTED).tm_hour - 12
+TODAY = time.strftime("%Y-%m-%d", time.gmtime(STARTED - HOURS_SINCE_NOON * 3600))
+
+
+@contextlib.contextmanager
+def started(commands, folder):
+    shell = subprocess.Popen(
+        ["sh", "-ec", commands.replace("stet build", "").replace(":7000", f":{PORT}")],
+        cwd=folder,
+        env={
+            "PATH": os.environ["PATH"],
+            "HOME": str(HOME),
+            "TZ": f"TEST{HOURS_SINCE_NOON}",
+            "CLERKS": "ann:ann-example-token",
+            "RECEPTION": "rita:rita-example-token",
+        },
+        stdout=subprocess.PIPE,
+        start_new_session=True,
+    )
+    try:
+        yield shell
+    finally:
+        if shell.poll() is None:
+            os.killpg(shell.pid, signal.SIGTERM)
+        shell.communicate(timeout=30)  # Its output ends when the server does.
+
+
+def expect_reply(commands, folder, request, expected):
+    with started(commands, folder) as server:
+        assert server.stdout.readline().startswith(b"listening on")
+        with socket.create_connection(("127.0.0.1", PORT), timeout=30) as desk:
+            desk.sendall(f"AUTH reception rita-example-token\n{request}\n".encode())
+            replies = desk.makefile()
+            assert replies.readline() == "OK rita\n"
+            reply = replies.readline().rstrip("\n")
+            assert reply == expected, f"{request} got {reply}"
+
+
+def folder_with_a_build(name):
+    (HOME / name / "tmp").mkdir(parents=True)
+    (HOME / name / "tmp/main").symlink_to(os.environ["PROGRAM"])
+    return HOME / name
+
+
+def main():
+    expect_reply(FIRST_START, folder_with_a_build("first"), f"BOOK B2 {TODAY} 14:30 lost", "OK")
+    expect_reply(LATER_START, folder_with_a_build("other"), "ARRIVE B2", "OK 1")
+
+
+main()
