@@ -6,6 +6,7 @@ The test runner sets PROGRAM and PORT.
 import contextlib
 import os
 import re
+import shutil
 import signal
 import socket
 import subprocess
@@ -61,6 +62,11 @@ def expect_reply(commands, folder, request, expected):
             assert reply == expected, f"{request} got {reply}"
 
 
+def expect_refusal():
+    with started(LATER_START, HOME) as server:
+        assert server.wait(30) == 2
+
+
 def folder_with_a_build(name):
     (HOME / name / "tmp").mkdir(parents=True)
     (HOME / name / "tmp/main").symlink_to(os.environ["PROGRAM"])
@@ -70,6 +76,21 @@ def folder_with_a_build(name):
 def main():
     expect_reply(FIRST_START, folder_with_a_build("first"), f"BOOK B2 {TODAY} 14:30 lost", "OK")
     expect_reply(LATER_START, folder_with_a_build("other"), "ARRIVE B2", "OK 1")
+
+    # It needs nothing from the folder that it's started in, and doesn't use one that's called data.
+    (data,) = [path for path in HOME.rglob("data") if path.is_dir()]
+    (HOME / "decoy/data").mkdir(parents=True)
+    for folder in ["/", HOME, data, HOME / "decoy"]:
+        expect_reply(LATER_START, folder, "ARRIVE B2", "OK 1 already")
+
+    data.rename(HOME / "moved")
+    expect_refusal()
+    data.mkdir(exist_ok=True)  # A disk that isn't mounted leaves an empty folder.
+    expect_refusal()
+
+    shutil.rmtree(data)
+    (HOME / "moved").rename(data)
+    expect_reply(LATER_START, HOME, "WALKIN lost", "OK 2")
 
 
 main()
