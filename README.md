@@ -6,14 +6,32 @@ walk-ins, families and people who were sent away to fix their papers. The queue 
 book are saved on disk.
 
 ## Running it
+To try it out:
 
     stet build
     export CLERKS=ann:ann-example-token,bob:bob-example-token
     export RECEPTION=rita:rita-example-token
     tmp/main --listen 127.0.0.1:7000
 
-For real use, make each token with `openssl rand -hex 16`. If any is under 16 bytes, the server
-exits with code 2. Connections aren't encrypted, so keep them on the office's own network.
+That keeps its data in `data`, under whichever folder it's started from. For real use, set `CLERKS`
+and `RECEPTION` in the same way, and give the program and its data a fixed place. The first time,
+from this folder:
+
+    stet build
+    mkdir -p ~/passport-caller
+    cp tmp/main ~/passport-caller/main
+    ~/passport-caller/main --listen 127.0.0.1:7000 --data ~/passport-caller/data
+
+Every later time, as the same user and from any folder:
+
+    DATA_THERE=1 ~/passport-caller/main --listen 127.0.0.1:7000 --data ~/passport-caller/data
+
+With `DATA_THERE=1`, the server exits with code 2 if its data is missing, and doesn't open an empty
+office and book. To keep a `data` folder that's already in use, stop the server and move that into
+`~/passport-caller` before the first start there.
+
+Make each real token with `openssl rand -hex 16`. If any is under 16 bytes, the server exits with
+code 2. Connections aren't encrypted, so keep them on the office's own network.
 
 Times are in the machine's zone, or the one in `TZ`. It's read for each request, so changing the
 machine's zone needs no restart. If the zone goes missing or can't be read, the server keeps the
@@ -330,6 +348,7 @@ And these are proved of every connection:
   doesn't start with a short one.
 - That what was confirmed survives a dropped connection, a crash or a power failure, and that staff
   can act at once.
+- That the commands for real use find the same data from any folder, and refuse to start without it.
 - That one connection too many gets `ERR overloaded`, and staff who are connected can carry on.
 
 Nothing tests `ERR try_later`. The library only slows down wrong tokens that come from a public

@@ -17,10 +17,9 @@ PORT = int(os.environ["PORT"])
 HOME = Path("a home").resolve()
 README = (Path(__file__).resolve().parent.parent / "README.md").read_text()
 
-# The last block of commands that starts the server is for later starts, and any before it is for
-# the first.
+# The first block of commands that starts the server is only for trying it out.
 STARTS = [block for block in re.findall(r"(?:^    .*\n)+", README, re.M) if "--listen" in block]
-FIRST_START, LATER_START = STARTS[-2:][0], STARTS[-1]
+_, FIRST_START, LATER_START = STARTS
 
 # A zone in which it's about noon, so that the day can't end during the test.
 STARTED = time.time()
