@@ -1333,3 +1333,22 @@ test "putting the zone right empties the office if that makes the date later" {
     ]
   })
 }
+
+// ## Empty lines
+
+test "an empty line leaves staff connected, but isn't a way to begin" {
+  with_server(() => {
+    connect_reception("desk")
+    connect_clerk("ann", "ann")
+    expect_replies([
+      ("desk", "WALKIN lost", "OK 1"),
+      ("desk", "", "ERR empty"),
+      ("desk", "  \r", "ERR empty"),
+      ("desk", "WALKIN lost", "OK 2"),
+      ("ann", "", "ERR empty"),
+    ])
+
+    expect hangs_up("ann", "HELLO", "ERR unknown")
+    expect hangs_up("stranger", "", "ERR auth")
+  })
+}
