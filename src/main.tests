@@ -1352,3 +1352,22 @@ test "an empty line leaves staff connected, but isn't a way to begin" {
     expect hangs_up("stranger", "", "ERR auth")
   })
 }
+
+test "any line of spaces gets ERR empty and changes nothing, for either role and on any date" {
+  date = each("2027-01-06", "2027-01-07", "2027-01-08")
+  with_server(() => {
+    set_date("2027-01-07")
+    begin_busy_morning()
+    set_date(date)
+    saved = scenarios.stored_rows()
+    for line in ["", " ", "  ", " \t", " ".repeat(1_024)] {
+      for ending in ["", "\r"] {
+        for connection in ["desk", "ann"] { expect send(connection, line + ending) == "ERR empty" }
+        expect hangs_up("stranger", line + ending, "ERR auth")
+        close("stranger")
+      }
+    }
+
+    expect scenarios.stored_rows() == saved
+  })
+}
