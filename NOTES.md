@@ -60,4 +60,6 @@
 - A zone that can't be read is logged once each time that it goes. A machine that has had no zone
   since the server started is in UTC, and that isn't logged.
 - A party that came late for its appointment, or returned late, is logged as a walk-in from then.
+- Tabs count as spaces in an empty line, as they do between words. A line of over 1,024 bytes gets
+  `ERR too_long` even if it's only spaces.
 - After a failed sync, commands get `ERR down` while the disk fails, even if the date is behind.

@@ -165,7 +165,8 @@ them that it can serve, and of counters that could call at once, the lowest-numb
 ## The protocol
 A request is one line of words. A reply is `OK …` or `ERR word`, and
 [src/rejection.stet](src/rejection.stet) explains those words. A listing is `OK n` and then n lines.
-A connection begins with `AUTH clerk TOKEN` or `AUTH reception TOKEN`.
+A connection begins with `AUTH clerk TOKEN` or `AUTH reception TOKEN`. After that, a line that's
+empty or only spaces gets `ERR empty`, changes nothing and leaves the connection open.
 
 The services, with the minutes that estimates allow for each, are `first` (15), `renewal` (8),
 `child` (12), `lost` (15), `urgent` (20) and `collection` (3). SERVICES joins some with `+`, and

@@ -165,7 +165,7 @@ test "a clock that's a day behind for a while doesn't empty the office" {
 test "a malformed request is told why" {
   var office = TestOffice {}
   for (line, rejection) in [
-    ("", "unknown"),
+    ("", "empty"),
     ("call", "unknown"),
     ("CALL 1 2", "args"),
     ("CALL -1", "args"),

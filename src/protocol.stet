@@ -58,6 +58,7 @@ fn parse_request(line: [u8]) -> Request {
   text = line.utf8() else fail Rejection.unknown
   words = text.words().list()
   match words {
+    [] => fail Rejection.empty
     ["QUEUE"] => :query(:list)
     ["WHY", number] => :query(:explain(parse_number(number)))
     ["WAIT", number] => :query(:estimate(parse_number(number)))

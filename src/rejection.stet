@@ -6,6 +6,7 @@ pub type Rejection =
   | auth          // The connection didn't begin with AUTH and a valid token.
   | try_later     // Too many wrong tokens have come from this address.
   | forbidden     // The command is for the other role.
+  | empty         // The line has no words.
   | unknown       // There's no such command.
   | args          // It has the wrong number of arguments, or one is malformed.
   | service       // There's no such service.
