@@ -12,6 +12,7 @@ import socket
 import subprocess
 import time
 from concurrent.futures import ThreadPoolExecutor
+from pathlib import Path
 
 PORT = int(os.environ["PORT"])
 CLERKS = [f"clerk{counter}" for counter in range(1, 100)]
@@ -33,7 +34,7 @@ def token_of(name):
     return f"a-token-for-tests-{name}"
 
 
-def start_server(max_files=None, zone=ZONE):
+def start_server(max_files=None, zone=ZONE, log=None):
     def limit_files():
         resource.setrlimit(resource.RLIMIT_NOFILE, (max_files, max_files))
 
@@ -46,6 +47,7 @@ def start_server(max_files=None, zone=ZONE):
             "TZ": zone,
         },
         stdout=subprocess.PIPE,
+        stderr=log,
         preexec_fn=limit_files if max_files else None,
     )
     assert server.stdout.readline().startswith(b"listening on")
@@ -151,6 +153,13 @@ def begin_a_new_day():
     assert desk.listing("QUEUE") == ["1 waiting walk_in lost"]
 
 
+def check_who_was_removed(log):
+    removed = [line for line in log.read_text().splitlines() if line.startswith("removed party")]
+    assert [line.split()[2] for line in removed] == [f"{1000 + number}," for number in NUMBERS]
+    assert removed[1] == "removed party 1002, lost, with an appointment at 11:30"
+    assert all(f'"{LARGEST_PARTY}", a walk-in from ' in line for line in removed[3:])
+
+
 def date_after(days):
     return datetime.date.fromisoformat(YESTERDAY) + datetime.timedelta(days)
 
@@ -252,8 +261,10 @@ def main():
         server.kill()
         server.wait()
 
-        server = start_server(zone=YESTERDAYS_ZONE)
+        log = Path("server.log")
+        server = start_server(zone=YESTERDAYS_ZONE, log=log.open("w"))
         begin_a_new_day()
+        check_who_was_removed(log)
         fill_the_book()
         server.kill()
         server.wait()
