@@ -260,8 +260,8 @@ repeated. Send the log to a file, since a pipe that isn't being read can lose li
 
 ## What's proved
 The proofs take the library's store to work as its authors say, and don't rule out a panic. They
-hold for any grace periods. They go by the machine's clock and zone, so a date that jumps ahead can
-still empty the office, even before a deadline.
+hold for any grace periods. They go by the machine's clock and zone, so moving either to a later date
+can still empty the office, even before a deadline.
 
 These hold for every change that's saved, whichever command made it (`State.rules` in
 src/state.stet). Apart from the first two, they're also checked before each save. Rules about a
@@ -292,6 +292,8 @@ is any request but `AUTH`, `QUEUE`, `WHY`, `WAIT` and `BOOKINGS`.
   refused and changes nothing.
 - A command that's accepted leaves the queue with the machine's date, and with no party from another
   date.
+- When a new day or `NEWDAY` removes parties, the same change saves them all for the log, with both
+  dates. No other command saves any. Writing them to the log is only tested.
 - While there's room and the date isn't behind, `WALKIN` and `APPOINTMENT` add a waiting party with
   the members given, and reply with its number. It has its appointment's priority if the late grace
   period hasn't ended, and otherwise counts from now. It has no booking.
@@ -342,8 +344,8 @@ And these are proved of every connection:
 - When the book or a date is full, and that the booking that's dropped is the first.
 - Local dates and times, and that midnight closes the counters.
 - That each request goes by the machine's zone as it is then, or the last one that could be read.
-- That commands are given the machine's time, that `WAIT`, `WHY` and `BOOKINGS` are refused while
-  its date is behind, and that the log gives both dates.
+- That commands and the rules on saved changes are given the machine's time, that `WAIT`, `WHY` and
+  `BOOKINGS` are refused while its date is behind, and that the log gives both dates.
 - That the log names just the parties that a new day or `NEWDAY` removed, even after a crash.
 - That only the right tokens are accepted, each with its own name and role, and that the server
   doesn't start with a short one.

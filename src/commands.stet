@@ -8,6 +8,7 @@ import ./parties { Number, Party }
 import ./policy { Policy }
 import ./protocol { ClerkCommand, Command, ReceptionCommand }
 import ./rejection { Rejection, WrongDate }
+import ./removals { Removal }
 import ./services { Members, members_text }
 import ./state { State, max_parties }
 
@@ -44,6 +45,16 @@ pub fn run(edit state: State, office: Office, caller: Str, command: Command, now
       if state.parties.row(number) is not none {
         command is :reception(:check_in(_, _) | :arrive(_, _)) and number == Number(1)
       }
+    }
+  }
+
+  // Whoever is removed by a new day or NEWDAY is saved for the log, and nobody else is.
+  claim if succeeds {
+    if not is_same_day and before.parties.size() > 0 {
+      removal = Removal { queue_date: before.day, machine_date: today, parties: before.entries() }
+      state.unlogged == before.unlogged + [removal]
+    } else {
+      state.unlogged == before.unlogged
     }
   }
 
@@ -178,6 +189,9 @@ pub fn run(edit state: State, office: Office, caller: Str, command: Command, now
     identical(state.parties, before.parties) and identical(state.counters, before.counters)
   }
 
+  // A party that's at a counter has it to itself, and the counter handles all of its needs.
+  claim if succeeds and before.is_valid() { state.is_valid() }
+
   // A booking never has two parties in the office, or any once it has been served or removed.
   claim if succeeds and before.matches_book() { state.matches_book() }
 
@@ -282,6 +296,7 @@ fn run_for_clerk(
   }
 
   claim if succeeds and (old state).matches_book() { state.matches_book() }
+  claim if succeeds and (old state).is_valid() { state.is_valid() }
 
   match command {
     :sign_in(id, offered) => {
@@ -357,6 +372,7 @@ fn run_for_reception(
   now: Moment,
 ) -> Text {
   claim if succeeds and (old state).matches_book() { state.matches_book() }
+  claim if succeeds and (old state).is_valid() { state.is_valid() }
 
   match command {
     :check_in(booked, members) => check_in(edit state, office, booked, members, none, now)

@@ -220,7 +220,12 @@ fn State.begin_day(edit self, today: time.Date) {
   @counters.clear()
 }
 
-pub fn State.take_unlogged(edit self) -> List<Removal> { replace(edit @unlogged, []) }
+pub fn State.take_unlogged(edit self) -> List<Removal> {
+  // This is the only change that isn't a command, and it leaves the office and the book alone.
+  claim result == old @unlogged and identical(self, State { ..old self, unlogged: [] })
+
+  replace(edit @unlogged, [])
+}
 
 // ## Terms for claims
 
@@ -237,7 +242,8 @@ spec fn State.handles(self, id: CounterId, party: Party) -> Bool {
 }
 
 // A party that's at a counter has it to itself, and the counter handles all of its needs.
-spec fn State.is_valid(self) -> Bool {
+pub spec fn State.is_valid(self) -> Bool {
+  opaque
   every number: Number {
     if @parties.row(number) is some(party) and party.counter() is some(id) {
       @handles(id, party) and every other: Number {
