@@ -230,8 +230,9 @@ Each keeps the instants that it was given, for its appointment, its arrival and 
 - If a fast clock is put back, new walk-ins can go ahead of earlier ones. A clerk can call one who
   has been passed with `CALL N`.
 
-**A correction to a later date empties the office,** whether it's to the clock or the zone. Check
-the parties in again from the log (see "Who was removed"), whose times have the same limit.
+**A correction to a later date than the queue's empties the office,** whether it's to the clock or
+the zone. Check the parties in again from the log (see "Who was removed"), whose times aren't
+corrected either.
 
 If the machine is right and the queue's date is ahead, have reception send `NEWDAY` with today's
 true date. That empties the office just as midnight does, even of parties whose deadlines haven't
@@ -260,8 +261,8 @@ repeated. Send the log to a file, since a pipe that isn't being read can lose li
 
 ## What's proved
 The proofs take the library's store to work as its authors say, and don't rule out a panic. They
-hold for any grace periods. They go by the machine's clock and zone, so moving either to a later date
-can still empty the office, even before a deadline.
+hold for any grace periods. They go by the machine's clock and zone, so moving either to a later
+date can still empty the office, even before a deadline.
 
 These hold for every change that's saved, whichever command made it (`State.rules` in
 src/state.stet). Apart from the first two, they're also checked before each save. Rules about a
