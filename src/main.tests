@@ -1,7 +1,6 @@
 // These tests run the real main on a simulated network, disk and clock.
 import sim
 import tasks
-import time
 import tzdata
 import server/scenarios {
   checkpoint, close, move_clock, power_loss, remove_file, send_sigterm, set_disk_fault, start, wait,
@@ -9,44 +8,14 @@ import server/scenarios {
 }
 import ./helpers { TestOffice }
 import ./parties { Number }
+import ./scenes/machine { rubbish, set_clock, set_date, set_zone, zone_file }
+import ./scenes/server {
+  begin_busy_morning, begin_with_a_book, book_and_queue, connect_clerk, connect_reception,
+  expect_replies, hangs_up, send, token_of, whereabouts, with_server,
+}
 import ./state { State }
 
 with scenarios
-
-fn with_server(scenario: fn()) {
-  scenarios.run(
-    main,
-    settings: [
-      "--listen",
-      "127.0.0.1:8090",
-      "CLERKS=ann:{token_of("ann")},bob:{token_of("bob")},cy:{token_of("cy")}",
-      "RECEPTION=rita:{token_of("rita")}",
-    ],
-    scenario,
-  )
-}
-
-fn token_of(name: Str) -> Text { "a-token-for-tests-{name}" }
-
-fn connect_reception(connection: Str) {
-  expect send(connection, "AUTH reception {token_of("rita")}") == "OK rita"
-}
-
-fn connect_clerk(connection: Str, name: Str) {
-  expect send(connection, "AUTH clerk {token_of(name)}") == "OK {name}"
-}
-
-// Sends a request on the named connection, which stays open. Returns the reply, which is empty if
-// there wasn't one.
-fn send(connection: Str, request: Str) -> Text {
-  write_bytes(connection, "{request}\n", 10s).bytes().utf8_lossy().trim_end()
-}
-
-// Returns whether the server answers with exactly this line, and then closes the connection.
-fn hangs_up(connection: Str, request: Str, last_line: Str) -> Bool {
-  reply = write_bytes(connection, "{request}\n", 10s)
-  reply.bytes() == "{last_line}\n" and reply.is_closed()
-}
 
 test "no number is given twice, even after a power failure" {
   with_server(() => {
@@ -237,26 +206,6 @@ test "whatever fails, a party is either called or still waiting, and a confirmed
     was_dropped = outcome == ("OK free", "OK 1 lost")
     expect was_saved or (was_dropped and reply != "OK 1 lost")
   })
-}
-
-// Leaves party 1 away, party 2 being served by Ann at counter 1, and party 3 waiting. Bob is free
-// at counter 2.
-fn begin_busy_morning() {
-  connect_reception("desk")
-  for name in ["ann", "bob"] { connect_clerk(name, name) }
-  for _ in 0..3 { expect send("desk", "WALKIN lost").starts_with("OK") }
-  for line in ["SIGNIN 1 lost", "CALL", "DEFER 1 photo", "CALL", "SERVE 2"] {
-    expect send("ann", line).starts_with("OK")
-  }
-
-  expect send("bob", "SIGNIN 2 lost") == "OK free"
-}
-
-// Returns each party's number and where it is, in the order of QUEUE, as in "2 serving, 1 away".
-fn whereabouts(connection: Str) -> Text {
-  connect_reception(connection)
-  listing = send(connection, "QUEUE")
-  listing.lines()[1..].map(line => line.words().list()[..2].join(" ")).join(", ")
 }
 
 test "whatever fails, a command is saved whole or not at all, and nobody else loses their place" {
@@ -507,12 +456,6 @@ test "a token of 16 bytes is enough" {
   })
 }
 
-// Sets the machine's date, and leaves its time of day as it is.
-fn set_date(date: Str) {
-  wanted = time.Date.parse(date) else panic("not a date")
-  move_clock(24h * time.days_between(time.date(Clock.now()), wanted))
-}
-
 test "while the machine's date is behind, the office stops, and then it carries on as it was" {
   is_restarted = each(false, true)
   with_server(() => {
@@ -640,21 +583,6 @@ test "whatever fails, NEWDAY is saved whole or not at all" {
     was_dropped = outcome == ("2 serving, 3 waiting, 1 away", "ERR date")
     expect outcome == ("", "OK 1") or (was_dropped and reply != "OK")
   })
-}
-
-// Leaves B2 and C3 booked for today, which is 2027-01-07.
-fn begin_with_a_book() {
-  set_date("2027-01-07")
-  connect_reception("desk")
-  expect send("desk", "BOOK B2 2027-01-07 09:30 renewal child") == "OK"
-  expect send("desk", "BOOK C3 2027-01-07 08:45 lost") == "OK"
-}
-
-// Returns today's BOOKINGS and then QUEUE, on one line and without their counts.
-fn book_and_queue(connection: Str) -> Text {
-  connect_reception(connection)
-  (book, queue) = (send(connection, "BOOKINGS"), send(connection, "QUEUE"))
-  "{book.lines()[1..].join(", ")} / {queue.lines()[1..].join(", ")}"
 }
 
 test "a refused request about the book leaves the connection open" {
@@ -891,23 +819,6 @@ test "when clerks call one number at once, just one gets it, and nobody else is 
 
 // ## The machine's zone
 
-const zone_file = "/etc/localtime"
-
-fn set_zone(name: Str) {
-  write_file(zone_file, tzdata.tzif(name) else panic("not a zone"))
-}
-
-// Sets the machine's clock to a time in UTC, such as "2027-03-02T09:00".
-fn set_clock(utc: Str) {
-  move_clock((time.parse("{utc}:00Z") else panic("not a time")) - Clock.now())
-}
-
-fn expect_replies(exchanges: [(Str, Str, Str)]) {
-  for (connection, line, reply) in exchanges {
-    expect (line, send(connection, line)) == (line, reply)
-  }
-}
-
 test "putting the machine's zone right ends ERR date, without a restart" {
   with_server(() => {
     set_clock("2027-03-01T22:00")  // It's 09:00 on the 2nd in Sydney.
@@ -955,9 +866,6 @@ test "appointments and deadlines go by the machine's new zone, unless TZ chooses
     ])
   })
 }
-
-// The last two would be read as zones if they were in TZ.
-const rubbish = ["", "rubbish", "TZif2", "UTC0", "rubbish5"]
 
 fn times_logged(since: scenarios.Checkpoint, text: Str) -> Int {
   since.log_lines().count(line => line.contains(text))
