@@ -11,7 +11,7 @@ import ./parties { Number }
 import ./scenes/machine { rubbish, set_clock, set_date, set_zone, zone_file }
 import ./scenes/server {
   begin_busy_morning, begin_with_a_book, book_and_queue, connect_clerk, connect_reception,
-  expect_replies, hangs_up, send, token_of, whereabouts, with_server,
+  expect_accepted, expect_replies, hangs_up, send, token_of, whereabouts, with_server,
 }
 import ./state { State }
 
@@ -222,6 +222,7 @@ test "whatever fails, a command is saved whole or not at all, and nobody else lo
   with_server(() => {
     begin_busy_morning()
     reply = simulate(() => send(connection, line))
+    connect_reception("after")
     found = whereabouts("after")
     was_dropped = found == "2 serving, 3 waiting, 1 away"
     expect found == if_saved or (was_dropped and reply != confirmation)
@@ -265,6 +266,7 @@ test "when two commands about one party come at once, it's as if one came first"
   with_server(() => {
     begin_busy_morning()
     replies = simulate(only: [], () => tasks.map([first, second], ((who, line)) => send(who, line)))
+    connect_reception("after")
     outcome = "{replies.join(" / ")} / {whereabouts("after")}"
     expect outcome == one_way or outcome == other_way
   })
@@ -275,10 +277,8 @@ test "a deferred party's priority and deadline survive a power failure" {
   with_server(() => {
     connect_reception("desk")
     connect_clerk("ann", "ann")
-    for line in ["WALKIN lost", "WALKIN first"] { expect send("desk", line).starts_with("OK") }
-    for line in ["SIGNIN 1 lost+first", "CALL", "DEFER 1 photo"] {
-      expect send("ann", line).starts_with("OK")
-    }
+    expect_accepted("desk", ["WALKIN lost", "WALKIN first"])
+    expect_accepted("ann", ["SIGNIN 1 lost+first", "CALL", "DEFER 1 photo"])
 
     power_loss()
     move_clock(away_for)
@@ -309,7 +309,7 @@ test "a party can be deferred even if a change of zone has put its appointment a
     expect send("desk", "APPOINTMENT 23:00 renewal") == "OK 1"
     start(["TZ=TEST-3"])
     connect_clerk("ann", "ann")
-    for line in ["SIGNIN 1 renewal", "CALL"] { expect send("ann", line).starts_with("OK") }
+    expect_accepted("ann", ["SIGNIN 1 renewal", "CALL"])
     expect send("ann", "DEFER 1 photo") == "OK 23:59"
   })
 }
@@ -343,16 +343,14 @@ test "each option sets its own period, and leaves the others at their defaults" 
     restart_with(options)
     connect_reception("desk")
     connect_clerk("ann", "ann")
-    for (line, reply) in [
-      ("APPOINTMENT {after_nine(-minutes.late)} lost", "OK 1 late"),
-      ("APPOINTMENT {after_nine(1 - minutes.late)} lost", "OK 2"),
-      ("APPOINTMENT {after_nine(minutes.early)} lost", "OK 3"),
-      ("APPOINTMENT {after_nine(minutes.early + 1)} lost", "OK 4"),
-      ("WALKIN lost child", "OK 5"),
-      ("WALKIN first", "OK 6"),
-    ] {
-      expect send("desk", line) == reply
-    }
+    expect_replies([
+      ("desk", "APPOINTMENT {after_nine(-minutes.late)} lost", "OK 1 late"),
+      ("desk", "APPOINTMENT {after_nine(1 - minutes.late)} lost", "OK 2"),
+      ("desk", "APPOINTMENT {after_nine(minutes.early)} lost", "OK 3"),
+      ("desk", "APPOINTMENT {after_nine(minutes.early + 1)} lost", "OK 4"),
+      ("desk", "WALKIN lost child", "OK 5"),
+      ("desk", "WALKIN first", "OK 6"),
+    ])
 
     expect send("ann", "SIGNIN 1 first") == "OK free"
     expect send("ann", "CALL") == "OK 6 first"
@@ -569,6 +567,7 @@ test "when two desks send NEWDAY and check a party in at once, neither party is 
 
     expect replies.map(pair => copy pair[0]).sorted() == ["ERR not_behind", "OK"]
     expect replies.map(pair => copy pair[1]).sorted() == ["OK 1", "OK 2"]
+    connect_reception("after")
     expect whereabouts("after") == "1 waiting, 2 waiting"
   })
 }
@@ -579,6 +578,7 @@ test "whatever fails, NEWDAY is saved whole or not at all" {
     begin_busy_morning()
     set_date("2027-01-07")
     reply = simulate(() => send("desk", "NEWDAY 2027-01-07"))
+    connect_reception("after")
     outcome = (whereabouts("after"), send("after", "WALKIN lost"))
     was_dropped = outcome == ("2 serving, 3 waiting, 1 away", "ERR date")
     expect outcome == ("", "OK 1") or (was_dropped and reply != "OK")
@@ -588,21 +588,19 @@ test "whatever fails, NEWDAY is saved whole or not at all" {
 test "a refused request about the book leaves the connection open" {
   with_server(() => {
     begin_with_a_book()
-    for (line, reply) in [
-      ("BOOK B2 2027-01-06 09:30 first", "ERR booked"),
-      ("BOOK E5 2027-01-06 09:30 first", "ERR past"),
-      ("BOOK e5 2027-01-08 09:30 first", "ERR args"),
-      ("BOOKINGS today", "ERR args"),
-      ("ARRIVE", "ERR args"),
-      ("CANCEL", "ERR args"),
-      ("ARRIVE E5 visa", "ERR service"),
-      ("ARRIVE E5", "ERR missing"),
-      ("BOOK D-4 2027-01-08 09:00 urgent", "OK"),
-      ("ARRIVE D-4", "ERR not_today"),
-      ("CANCEL D-4", "OK"),
-    ] {
-      expect send("desk", line) == reply
-    }
+    expect_replies([
+      ("desk", "BOOK B2 2027-01-06 09:30 first", "ERR booked"),
+      ("desk", "BOOK E5 2027-01-06 09:30 first", "ERR past"),
+      ("desk", "BOOK e5 2027-01-08 09:30 first", "ERR args"),
+      ("desk", "BOOKINGS today", "ERR args"),
+      ("desk", "ARRIVE", "ERR args"),
+      ("desk", "CANCEL", "ERR args"),
+      ("desk", "ARRIVE E5 visa", "ERR service"),
+      ("desk", "ARRIVE E5", "ERR missing"),
+      ("desk", "BOOK D-4 2027-01-08 09:00 urgent", "OK"),
+      ("desk", "ARRIVE D-4", "ERR not_today"),
+      ("desk", "CANCEL D-4", "OK"),
+    ])
   })
 }
 
@@ -618,6 +616,7 @@ test "the book and who is here survive a power failure" {
     expect send("after", "ARRIVE C3") == "OK 1 already"
     expect send("after", "ARRIVE B2 first") == "OK 2 already"
     expect send("after", "CANCEL B2") == "ERR used"
+    connect_reception("last")
     expect book_and_queue("last")
       == "C3 08:45 here 1 lost, B2 09:30 here 2 renewal child / "
         + "1 waiting walk_in lost, 2 waiting early renewal"
@@ -631,6 +630,7 @@ test "whatever fails, a booking that's sent to ARRIVE again is checked in just o
     connect_reception("after")
     again = send("after", "ARRIVE B2 renewal")
     expect again == "OK 1 already" or (again == "OK 1" and reply != "OK 1")
+    connect_reception("last")
     expect book_and_queue("last")
       == "C3 08:45 missed lost, B2 09:30 here 1 renewal child / 1 waiting early renewal"
   })
@@ -649,12 +649,11 @@ test "whatever fails, a change to the book is saved whole or not at all" {
   with_server(() => {
     begin_with_a_book()
     connect_clerk("ann", "ann")
-    for request in ["CANCEL B2", "ARRIVE C3"] { expect send("desk", request).starts_with("OK") }
-    for request in ["SIGNIN 1 lost", "CALL", "SERVE 1"] {
-      expect send("ann", request).starts_with("OK")
-    }
+    expect_accepted("desk", ["CANCEL B2", "ARRIVE C3"])
+    expect_accepted("ann", ["SIGNIN 1 lost", "CALL", "SERVE 1"])
 
     reply = simulate(() => send(connection, line))
+    connect_reception("after")
     found = book_and_queue("after")
     was_dropped = found == "C3 08:45 here 1 lost / 1 serving 1 lost"
     expect found == if_saved or (was_dropped and reply != "OK")
@@ -676,6 +675,7 @@ test "a request that's sent again isn't confirmed until the first one is on disk
     power_loss()
     set_disk_fault(:ok)
     start([])
+    connect_reception("after")
     expect book_and_queue("after").contains(saved)
   })
 }
@@ -703,6 +703,7 @@ test "when two desks send requests about one booking at once, it's as if one cam
     expect send("desk", "CANCEL B2") == "OK"
     for i in 0..2 { connect_reception("desk-{i}") }
     replies = simulate(only: [], () => tasks.map_index(2, i => send("desk-{i}", lines[i])))
+    connect_reception("after")
     outcome = "{replies.join(" / ")} / {book_and_queue("after")}"
     expect outcome == one_way or outcome == other_way
   })
@@ -716,17 +717,15 @@ test "a booking is for the office's date and time, and is listed as booked if th
     connect_reception("desk")
     connect_clerk("ann", "ann")
     expect send("ann", "SIGNIN 1 urgent+collection") == "OK free"
-    for (line, reply) in [
-      ("BOOK A 2027-10-02 23:00 collection", "ERR past"),
-      ("BOOK A 2027-10-03 02:50 collection", "OK"),
-      ("BOOK B 2027-10-03 03:00 collection", "OK"),
-      ("BOOKINGS", "OK 2\nA 02:50 expected collection\nB 03:00 expected collection"),
-      ("WALKIN urgent urgent urgent urgent", "OK 1"),
-      ("WALKIN urgent", "OK 2"),
-      ("WAIT 2", "OK 83"),  // B comes within the 80 minutes, but A is read as 03:50.
-    ] {
-      expect send("desk", line) == reply
-    }
+    expect_replies([
+      ("desk", "BOOK A 2027-10-02 23:00 collection", "ERR past"),
+      ("desk", "BOOK A 2027-10-03 02:50 collection", "OK"),
+      ("desk", "BOOK B 2027-10-03 03:00 collection", "OK"),
+      ("desk", "BOOKINGS", "OK 2\nA 02:50 expected collection\nB 03:00 expected collection"),
+      ("desk", "WALKIN urgent urgent urgent urgent", "OK 1"),
+      ("desk", "WALKIN urgent", "OK 2"),
+      ("desk", "WAIT 2", "OK 83"),  // B comes within the 80 minutes, but A is read as 03:50.
+    ])
   })
 }
 
@@ -734,7 +733,7 @@ test "a call by number gets the first refusal that applies, and the connection s
   with_server(() => {
     connect_reception("desk")
     for name in ["ann", "bob"] { connect_clerk(name, name) }
-    for (connection, line, reply) in [
+    expect_replies([
       ("desk", "WALKIN renewal child", "OK 1"),
       ("desk", "WALKIN renewal", "OK 2"),
       ("ann", "CALL 9", "ERR closed"),
@@ -752,9 +751,7 @@ test "a call by number gets the first refusal that applies, and the connection s
       ("bob", "CALL", "OK none"),
       ("ann", "RECALL 2", "OK 2"),
       ("desk", "QUEUE", "OK 2\n2 called 1 renewal\n1 waiting walk_in renewal child"),
-    ] {
-      expect (line, send(connection, line)) == (line, reply)
-    }
+    ])
   })
 }
 
@@ -813,6 +810,7 @@ test "when clerks call one number at once, just one gets it, and nobody else is 
     for number in 1..=3 { expect send("desk", "WALKIN lost") == "OK {number}" }
     replies = simulate(only: [], () => tasks.map(clerks, name => send(name, "CALL 2")))
     expect replies.sorted() == ["ERR not_waiting", "ERR not_waiting", "OK 2 lost"]
+    connect_reception("after")
     expect whereabouts("after") == "2 called, 1 waiting, 3 waiting"
   })
 }
@@ -1045,6 +1043,7 @@ test "a date that jumps ahead logs who was removed, once a command has emptied t
     set_date("2027-01-07")
     expect send("desk", "NEWDAY 2027-01-07") == "OK"
     start([])
+    connect_reception("after")
     expect whereabouts("after") == ""
     expect removals_logged(later) == []
   })
@@ -1113,6 +1112,7 @@ test "whatever fails, the log names everyone if the office was emptied, and nobo
     _ = simulate(() => send("desk", line))
 
     set_date("2027-01-06")  // So that QUEUE lists whoever is saved.
+    connect_reception("after")
     if whereabouts("after") == "2 serving, 3 waiting, 1 away" {
       expect removals_logged(since) == []
     } else {
@@ -1146,6 +1146,7 @@ test "a NEWDAY that isn't saved logs nobody, and one that's sent again logs ever
     since = checkpoint()
     set_disk_fault(fault)
     expect hangs_up("desk", "NEWDAY 2027-01-06", "ERR down")
+    connect_reception("meanwhile")
     expect whereabouts("meanwhile") == "2 serving, 3 waiting, 1 away"
     expect removals_logged(since) == []
 
@@ -1172,13 +1173,8 @@ test "the log names every kind of party, by number" {
   with_server(() => {
     begin_with_a_book()
     connect_clerk("ann", "ann")
-    for line in ["WALKIN first", "WALKIN first+urgent child", "ARRIVE B2 renewal"] {
-      expect send("desk", line).starts_with("OK")
-    }
-
-    for line in ["SIGNIN 1 first+renewal", "CALL", "DEFER 1 photo", "CALL"] {
-      expect send("ann", line).starts_with("OK")
-    }
+    expect_accepted("desk", ["WALKIN first", "WALKIN first+urgent child", "ARRIVE B2 renewal"])
+    expect_accepted("ann", ["SIGNIN 1 first+renewal", "CALL", "DEFER 1 photo", "CALL"])
 
     move_clock(40m)
     expect_replies([("desk", "ARRIVE C3", "OK 4 late"), ("desk", "RETURN 1", "OK late")])
@@ -1221,6 +1217,7 @@ test "a walk-in who is passed when a fast clock is put right can be called by nu
 
     move_clock(-1h)
     expect send("desk", "WALKIN lost") == "OK 3"
+    connect_reception("after")
     expect whereabouts("after") == "3 waiting, 1 waiting, 2 waiting"
     expect_replies([("ann", "SIGNIN 1 lost", "OK free"), ("ann", "CALL 1", "OK 1 lost")])
   })

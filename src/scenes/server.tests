@@ -41,10 +41,16 @@ pub fn hangs_up(connection: Str, request: Str, last_line: Str) -> Bool {
   reply.bytes() == "{last_line}\n" and reply.is_closed()
 }
 
+// Sends each request on its connection, and checks its reply.
 pub fn expect_replies(exchanges: [(Str, Str, Str)]) {
   for (connection, line, reply) in exchanges {
     expect (line, send(connection, line)) == (line, reply)
   }
+}
+
+// Sends requests that only set a test up, and checks that each is accepted.
+pub fn expect_accepted(connection: Str, lines: [Str]) {
+  for line in lines { expect send(connection, line).starts_with("OK") }
 }
 
 // ## Offices to begin from
@@ -55,10 +61,7 @@ pub fn begin_busy_morning() {
   connect_reception("desk")
   for name in ["ann", "bob"] { connect_clerk(name, name) }
   for _ in 0..3 { expect send("desk", "WALKIN lost").starts_with("OK") }
-  for line in ["SIGNIN 1 lost", "CALL", "DEFER 1 photo", "CALL", "SERVE 2"] {
-    expect send("ann", line).starts_with("OK")
-  }
-
+  expect_accepted("ann", ["SIGNIN 1 lost", "CALL", "DEFER 1 photo", "CALL", "SERVE 2"])
   expect send("bob", "SIGNIN 2 lost") == "OK free"
 }
 
@@ -70,18 +73,16 @@ pub fn begin_with_a_book() {
   expect send("desk", "BOOK C3 2027-01-07 08:45 lost") == "OK"
 }
 
-// ## What the office holds
+// ## What the office holds, as a connection of reception's sees it
 
 // Returns each party's number and where it is, in the order of QUEUE, as in "2 serving, 1 away".
-pub fn whereabouts(connection: Str) -> Text {
-  connect_reception(connection)
-  listing = send(connection, "QUEUE")
+pub fn whereabouts(desk: Str) -> Text {
+  listing = send(desk, "QUEUE")
   listing.lines()[1..].map(line => line.words().list()[..2].join(" ")).join(", ")
 }
 
 // Returns today's BOOKINGS and then QUEUE, on one line and without their counts.
-pub fn book_and_queue(connection: Str) -> Text {
-  connect_reception(connection)
-  (book, queue) = (send(connection, "BOOKINGS"), send(connection, "QUEUE"))
+pub fn book_and_queue(desk: Str) -> Text {
+  (book, queue) = (send(desk, "BOOKINGS"), send(desk, "QUEUE"))
   "{book.lines()[1..].join(", ")} / {queue.lines()[1..].join(", ")}"
 }
