@@ -46,23 +46,21 @@ fn office_with_a_call() -> TestOffice {
 
 test "a party is called, recalled, served and done, in that order" {
   var office = office_with_a_call()
-  for (line, reply) in [
-    ("RECALL 1", "OK 2"),
-    ("RECALL 1", "OK 3"),
-    ("DONE 1", "ERR not_serving"),
-    ("SERVE 1", "OK"),
-    ("SIGNIN 1 lost", "OK serving 1 lost"),
-    ("SERVE 1", "ERR serving"),
-    ("RECALL 1", "ERR serving"),
-    ("CALL", "ERR busy"),
-    ("SIGNOUT", "ERR busy"),
-    ("DONE 1", "OK"),
-    ("DONE 1", "ERR missing"),
-    ("SIGNOUT", "OK"),
-    ("CALL", "ERR closed"),
-  ] {
-    expect office.clerk("ann", line) == reply
-  }
+  office.expect_replies([
+    ("ann", "RECALL 1", "OK 2"),
+    ("ann", "RECALL 1", "OK 3"),
+    ("ann", "DONE 1", "ERR not_serving"),
+    ("ann", "SERVE 1", "OK"),
+    ("ann", "SIGNIN 1 lost", "OK serving 1 lost"),
+    ("ann", "SERVE 1", "ERR serving"),
+    ("ann", "RECALL 1", "ERR serving"),
+    ("ann", "CALL", "ERR busy"),
+    ("ann", "SIGNOUT", "ERR busy"),
+    ("ann", "DONE 1", "OK"),
+    ("ann", "DONE 1", "ERR missing"),
+    ("ann", "SIGNOUT", "OK"),
+    ("ann", "CALL", "ERR closed"),
+  ])
 }
 
 test "a clerk can't act on another counter's party, or on one that hasn't been called" {
@@ -95,14 +93,14 @@ test "a party is only absent if it has been recalled, and hasn't come to the cou
   expect office.clerk("ann", "DEFER 1 absent") == "OK 09:30"
 
   expect office.clerk("ann", "CALL") == "OK 2 lost"
-  for line in ["RECALL 2", "SERVE 2"] { expect office.clerk("ann", line).starts_with("OK") }
+  office.expect_accepted("ann", ["RECALL 2", "SERVE 2"])
   expect office.clerk("ann", "DEFER 2 absent") == "ERR serving"
 }
 
 test "an early arrival that's deferred keeps its appointment, and still can't pass a due one" {
   var office = TestOffice {}
   office.check_in([("09:00", "APPOINTMENT 11:00 lost")])
-  for line in ["SIGNIN 1 lost", "CALL"] { expect office.clerk("ann", line).starts_with("OK") }
+  office.expect_accepted("ann", ["SIGNIN 1 lost", "CALL"])
   expect office.clerk("ann", "DEFER 1 papers") == "OK 11:10"
 
   office.check_in([("10:00", "WALKIN lost"), ("10:58", "APPOINTMENT 10:55 lost")])
@@ -205,49 +203,51 @@ test "while the date is behind, a request that's malformed or forbidden is still
 
 test "a party that's called by number is like any other, and the rest keep their order" {
   var office = TestOffice.on("2027-01-07")
-  expect office.clerk("ann", "SIGNIN 1 renewal+urgent") == "OK free"
   office.expect_replies([
-    ("WALKIN renewal", "OK 1"),
-    ("WALKIN renewal", "OK 2"),
-    ("WALKIN urgent", "OK 3"),
-    ("WAIT 2", "OK 8"),
+    ("ann", "SIGNIN 1 renewal+urgent", "OK free"),
+    ("desk", "WALKIN renewal", "OK 1"),
+    ("desk", "WALKIN renewal", "OK 2"),
+    ("desk", "WALKIN urgent", "OK 3"),
+    ("desk", "WAIT 2", "OK 8"),
+    ("ann", "CALL 3", "OK 3 urgent"),
+    (
+      "desk",
+      "QUEUE",
+      "OK 3 / 3 called 1 urgent / 1 waiting walk_in renewal / 2 waiting walk_in renewal",
+    ),
+    ("desk", "WAIT 2", "OK 28"),
+    ("ann", "RECALL 3", "OK 2"),
+    ("ann", "SERVE 3", "OK"),
+    ("ann", "DONE 3", "OK"),
+    ("ann", "CALL", "OK 1 renewal"),
   ])
-  expect office.clerk("ann", "CALL 3") == "OK 3 urgent"
-  office.expect_replies([
-    ("QUEUE", "OK 3 / 3 called 1 urgent / 1 waiting walk_in renewal / 2 waiting walk_in renewal"),
-    ("WAIT 2", "OK 28"),
-  ])
-  for (line, reply) in [
-    ("RECALL 3", "OK 2"),
-    ("SERVE 3", "OK"),
-    ("DONE 3", "OK"),
-    ("CALL", "OK 1 renewal"),
-  ] {
-    expect office.clerk("ann", line) == reply
-  }
 }
 
 test "a walk-in can be called by number while a due appointment is waiting" {
   var office = TestOffice.on("2027-01-07")
-  expect office.clerk("ann", "SIGNIN 1 renewal+urgent") == "OK free"
-  expect office.clerk("bob", "SIGNIN 2 renewal") == "OK free"
-  office.expect_replies([("APPOINTMENT 08:55 renewal", "OK 1"), ("WALKIN urgent", "OK 2")])
-  expect office.clerk("ann", "CALL 2") == "OK 2 urgent"
-  expect office.clerk("bob", "CALL") == "OK 1 renewal"
+  office.expect_replies([
+    ("ann", "SIGNIN 1 renewal+urgent", "OK free"),
+    ("bob", "SIGNIN 2 renewal", "OK free"),
+    ("desk", "APPOINTMENT 08:55 renewal", "OK 1"),
+    ("desk", "WALKIN urgent", "OK 2"),
+    ("ann", "CALL 2", "OK 2 urgent"),
+    ("bob", "CALL", "OK 1 renewal"),
+  ])
 }
 
 test "a booking can be called by number once it has checked in, even early" {
   var office = TestOffice.on("2027-01-07")
-  expect office.clerk("ann", "SIGNIN 1 renewal+child") == "OK free"
   office.expect_replies([
-    ("WALKIN renewal", "OK 1"),
-    ("BOOK A 2027-01-07 10:00 renewal child", "OK"),
+    ("ann", "SIGNIN 1 renewal+child", "OK free"),
+    ("desk", "WALKIN renewal", "OK 1"),
+    ("desk", "BOOK A 2027-01-07 10:00 renewal child", "OK"),
+    ("ann", "CALL 2", "ERR missing"),
+    ("desk", "ARRIVE A", "OK 2"),
+    ("ann", "CALL 2", "OK 2 renewal child"),
+    ("ann", "SERVE 2", "OK"),
+    ("ann", "DONE 2", "OK"),
+    ("desk", "BOOKINGS", "OK 1 / A 10:00 served renewal child"),
   ])
-  expect office.clerk("ann", "CALL 2") == "ERR missing"
-  expect office.reception("ARRIVE A") == "OK 2"
-  expect office.clerk("ann", "CALL 2") == "OK 2 renewal child"
-  for line in ["SERVE 2", "DONE 2"] { expect office.clerk("ann", line) == "OK" }
-  office.expect_replies([("BOOKINGS", "OK 1 / A 10:00 served renewal child")])
 }
 
 test "nobody is called by number while the date is behind, or from an earlier day" {
@@ -290,12 +290,8 @@ test "only a due appointment that's waiting for that counter holds up an early a
   match each(0..4) {
     0 => office.set_time("08:59:59.999")
     1 => expect office.clerk("ann", "SIGNIN 1 urgent") == "OK free"
-    2 => for line in ["SIGNIN 2 renewal", "CALL"] {
-      expect office.clerk("bob", line).starts_with("OK")
-    }
-    else => for line in ["CALL", "DEFER 1 photo"] {
-      expect office.clerk("ann", line).starts_with("OK")
-    }
+    2 => office.expect_accepted("bob", ["SIGNIN 2 renewal", "CALL"])
+    else => office.expect_accepted("ann", ["CALL", "DEFER 1 photo"])
   }
 
   expect office.clerk("ann", "CALL 2") == "OK 2 urgent"
@@ -303,14 +299,12 @@ test "only a due appointment that's waiting for that counter holds up an early a
 
 test "a party that was called by number goes back to its old place" {
   var office = TestOffice {}
-  for line in [
+  office.expect_accepted("desk", [
     "APPOINTMENT 09:03 lost",
     "WALKIN lost lost",
     "WALKIN lost",
     "APPOINTMENT 11:00 lost",
-  ] {
-    expect office.reception(line).starts_with("OK")
-  }
+  ])
 
   number = each(1..5)
   expect office.clerk("ann", "SIGNIN 1 lost") == "OK free"

@@ -49,19 +49,19 @@ test "a wait allows for an early arrival whose appointment will come due meanwhi
 
 test "a wait allows for each booking that's expected before the party would be called" {
   var office = TestOffice.on("2027-01-07")
-  expect office.clerk("ann", "SIGNIN 1 renewal+first") == "OK free"
   office.expect_replies([
-    ("WALKIN renewal", "OK 1"),
-    ("WALKIN renewal", "OK 2"),
-    ("WAIT 2", "OK 8"),
-    ("BOOK A 2027-01-07 09:08 first", "OK"),
-    ("WAIT 2", "OK 23"),
-    ("BOOK B 2027-01-07 09:24 renewal", "OK"),
-    ("BOOK D 2027-01-08 09:00 renewal", "OK"),
-    ("WAIT 2", "OK 23"),
-    ("BOOK C 2027-01-07 08:50 renewal", "OK"),
-    ("WAIT 2", "OK 39"),
-    ("WAIT 3", "ERR missing"),
+    ("ann", "SIGNIN 1 renewal+first", "OK free"),
+    ("desk", "WALKIN renewal", "OK 1"),
+    ("desk", "WALKIN renewal", "OK 2"),
+    ("desk", "WAIT 2", "OK 8"),
+    ("desk", "BOOK A 2027-01-07 09:08 first", "OK"),
+    ("desk", "WAIT 2", "OK 23"),
+    ("desk", "BOOK B 2027-01-07 09:24 renewal", "OK"),
+    ("desk", "BOOK D 2027-01-08 09:00 renewal", "OK"),
+    ("desk", "WAIT 2", "OK 23"),
+    ("desk", "BOOK C 2027-01-07 08:50 renewal", "OK"),
+    ("desk", "WAIT 2", "OK 39"),
+    ("desk", "WAIT 3", "ERR missing"),
   ])
 
   office.set_time("09:01")
@@ -72,33 +72,33 @@ test "a wait allows for each booking that's expected before the party would be c
 
 test "an idle counter waits for a booking, unless a lower-numbered one is free by then" {
   var office = TestOffice.on("2027-01-07")
-  expect office.clerk("ann", "SIGNIN 1 renewal+lost") == "OK free"
-  expect office.clerk("bob", "SIGNIN 2 renewal") == "OK free"
   office.expect_replies([
-    ("WALKIN lost", "OK 1"),
-    ("WALKIN lost", "OK 2"),
-    ("BOOK A 2027-01-07 09:10 renewal", "OK"),
-    ("WAIT 2", "OK 15"),
-    ("CANCEL A", "OK"),
-    ("BOOK A 2027-01-07 09:15 renewal", "OK"),
-    ("WAIT 2", "OK 23"),
-    ("ARRIVE A", "OK 3"),
-    ("WAIT 2", "OK 15"),  // Bob can call it now, before its time.
-    ("LEAVE 3", "OK"),
-    ("WAIT 2", "OK 15"),
+    ("ann", "SIGNIN 1 renewal+lost", "OK free"),
+    ("bob", "SIGNIN 2 renewal", "OK free"),
+    ("desk", "WALKIN lost", "OK 1"),
+    ("desk", "WALKIN lost", "OK 2"),
+    ("desk", "BOOK A 2027-01-07 09:10 renewal", "OK"),
+    ("desk", "WAIT 2", "OK 15"),
+    ("desk", "CANCEL A", "OK"),
+    ("desk", "BOOK A 2027-01-07 09:15 renewal", "OK"),
+    ("desk", "WAIT 2", "OK 23"),
+    ("desk", "ARRIVE A", "OK 3"),
+    ("desk", "WAIT 2", "OK 15"),  // Bob can call it now, before its time.
+    ("desk", "LEAVE 3", "OK"),
+    ("desk", "WAIT 2", "OK 15"),
   ])
 }
 
 test "bookings for one time come in the book's order, after a party that's here for that time" {
   var office = TestOffice.on("2027-01-07")
-  expect office.clerk("ann", "SIGNIN 1 renewal+first+lost") == "OK free"
-  expect office.clerk("bob", "SIGNIN 2 renewal+first") == "OK free"
   office.expect_replies([
-    ("BOOK B2 2027-01-07 09:00 first", "OK"),
-    ("BOOK B10 2027-01-07 09:00 renewal", "OK"),
-    ("WALKIN lost", "OK 1"),
-    ("WAIT 1", "OK 8"),
-    ("APPOINTMENT 09:00 lost", "OK 2"),
-    ("WAIT 2", "OK 0"),
+    ("ann", "SIGNIN 1 renewal+first+lost", "OK free"),
+    ("bob", "SIGNIN 2 renewal+first", "OK free"),
+    ("desk", "BOOK B2 2027-01-07 09:00 first", "OK"),
+    ("desk", "BOOK B10 2027-01-07 09:00 renewal", "OK"),
+    ("desk", "WALKIN lost", "OK 1"),
+    ("desk", "WAIT 1", "OK 8"),
+    ("desk", "APPOINTMENT 09:00 lost", "OK 2"),
+    ("desk", "WAIT 2", "OK 0"),
   ])
 }

@@ -3,9 +3,7 @@ import ./helpers { TestOffice }
 fn busy_morning() -> TestOffice {
   var office = TestOffice {}
   office.check_in([("09:00", "WALKIN lost"), ("09:01", "WALKIN lost"), ("09:02", "WALKIN renewal")])
-  for line in ["SIGNIN 1 lost", "CALL", "DEFER 1 photo", "CALL"] {
-    expect office.clerk("ann", line).starts_with("OK")
-  }
+  office.expect_accepted("ann", ["SIGNIN 1 lost", "CALL", "DEFER 1 photo", "CALL"])
 
   expect office.clerk("bob", "SIGNIN 2 lost+renewal") == "OK free"
   office.check_in([

@@ -74,11 +74,21 @@ fn TestOffice.send(edit self, role: Role, name: Str, line: Str) -> Text {
   reply
 }
 
-// Has reception send each request, and checks its reply. A listing's lines are joined by " / ".
-pub fn TestOffice.expect_replies(edit self, exchanges: [(Str, Str)]) {
-  for (line, reply) in exchanges {
-    expect (line, @reception(line).replace("\n", " / ")) == (line, reply)
+// As in a scene, the sender is "desk" for reception, or else a clerk's name.
+fn TestOffice.send_from(edit self, sender: Str, line: Str) -> Text {
+  if sender == "desk" { @reception(line) } else { @clerk(sender, line) }
+}
+
+// Sends each request, and checks its reply. A listing's lines are joined by " / ".
+pub fn TestOffice.expect_replies(edit self, exchanges: [(Str, Str, Str)]) {
+  for (sender, line, reply) in exchanges {
+    expect (line, @send_from(sender, line).replace("\n", " / ")) == (line, reply)
   }
+}
+
+// Sends requests that only set a test up, and checks that each is accepted.
+pub fn TestOffice.expect_accepted(edit self, sender: Str, lines: [Str]) {
+  for line in lines { expect @send_from(sender, line).starts_with("OK") }
 }
 
 // Has reception send each request at its time of day.
