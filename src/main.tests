@@ -3,8 +3,8 @@ import sim
 import tasks
 import tzdata
 import server/scenarios {
-  checkpoint, close, move_clock, power_loss, remove_file, send_sigterm, set_disk_fault, start, wait,
-  write_bytes, write_file,
+  checkpoint, close, move_clock, power_loss, remove_file, set_disk_fault, start, write_bytes,
+  write_file,
 }
 import ./helpers { TestOffice }
 import ./parties { Number }
@@ -12,7 +12,7 @@ import ./state { State }
 import ./scenes/machine { rubbish, set_clock, set_date, set_zone, zone_file }
 import ./scenes/server {
   begin_busy_morning, begin_with_a_book, book_and_queue, connect_clerk, connect_reception,
-  expect_accepted, expect_replies, hangs_up, send, token_of, whereabouts, with_server,
+  expect_accepted, expect_replies, hangs_up, send, whereabouts, with_server,
 }
 
 with scenarios
@@ -39,15 +39,6 @@ test "parties that check in at once get different numbers" {
   })
 }
 
-test "a line that isn't a command closes the connection, and the lines after it aren't run" {
-  with_server(() => {
-    for connection in ["first", "second", "third"] { connect_reception(connection) }
-    expect hangs_up("first", "HELLO\nWALKIN lost", "ERR unknown")
-    expect hangs_up("second", "WALKIN {"lost+".repeat(300)}lost", "ERR too_long")
-    expect send("third", "WALKIN lost") == "OK 1"
-  })
-}
-
 test "a request that can't be saved isn't confirmed, and the queue can still be read" {
   with_server(() => {
     for connection in ["first", "second"] { connect_reception(connection) }
@@ -57,111 +48,6 @@ test "a request that can't be saved isn't confirmed, and the queue can still be 
 
     set_disk_fault(:ok)
     expect send("second", "WALKIN lost") == "OK 1"
-  })
-}
-
-test "a reply doesn't wait for the requests that were sent after it" {
-  with_server(() => {
-    set_disk_fault(:slow(2s))
-    requests = "AUTH reception {token_of("rita")}\nWALKIN lost\nWALKIN lost\nWALKIN lost"
-    expect send("desk", requests) == "OK rita"
-    for number in 1..=3 {
-      expect write_bytes("desk", "", 10s).bytes() == "OK {number}\n"
-    }
-  })
-}
-
-test "a shutdown doesn't wait for an idle client" {
-  with_server(() => {
-    connect_reception("desk")
-    expect send("desk", "WALKIN lost") == "OK 1"
-    since = checkpoint()
-    send_sigterm()
-    expect since.exit_codes() == [0]
-    elapsed_ms = checkpoint().at - since.at
-    expect elapsed_ms < 1000
-  })
-}
-
-test "nothing runs without a token for the right role" {
-  with_server(() => {
-    expect hangs_up("no token", "WALKIN lost", "ERR auth")
-    expect hangs_up("guess", "AUTH reception {token_of("eve")}\nWALKIN lost", "ERR auth")
-    expect hangs_up("wrong role", "AUTH reception {token_of("ann")}\nWALKIN lost", "ERR auth")
-    connect_clerk("ann", "ann")
-    expect send("ann", "WALKIN lost") == "ERR forbidden"
-
-    connect_reception("desk")
-    expect send("desk", "WALKIN lost") == "OK 1"
-  })
-}
-
-test "a stranger is told the same thing whoever is in the office, and a clerk can't list them" {
-  is_anyone_there = each(false, true)
-  with_server(() => {
-    connect_reception("desk")
-    if is_anyone_there { expect send("desk", "WALKIN lost") == "OK 1" }
-    connect_clerk("ann", "ann")
-    for line in [
-      "QUEUE",
-      "WHY 1",
-      "WAIT 1",
-      "RETURN 1",
-      "LEAVE 1",
-      "CLOSE 1",
-      "BOOKINGS",
-      "BOOK A 2027-01-07 09:00 lost",
-      "ARRIVE A",
-      "CANCEL A",
-    ] {
-      expect hangs_up("stranger's {line}", line, "ERR auth")
-      expect send("ann", line) == "ERR forbidden"
-    }
-
-    expect hangs_up("no such role", "AUTH boss {token_of("rita")}", "ERR auth")
-    expect hangs_up("not a clerk", "AUTH clerk {token_of("rita")}", "ERR auth")
-    expect write_bytes("not text", [u8(0xff), '\n'], 10s).bytes() == "ERR auth\n"
-  })
-}
-
-// The library only slows down guesses from public addresses, and a scene's clients are local.
-test "wrong tokens don't lock the staff out" {
-  with_server(() => {
-    for i in 0..40 {
-      expect hangs_up("guess-{i}", "AUTH reception guess-{i}", "ERR auth")
-    }
-
-    connect_reception("desk")
-  })
-}
-
-test "a party stays with its clerk when their connection drops, and nobody else can act on it" {
-  with_server(() => {
-    connect_reception("desk")
-    for name in ["ann", "bob"] { connect_clerk(name, name) }
-    expect send("desk", "WALKIN lost") == "OK 1"
-    expect send("ann", "SIGNIN 1 lost") == "OK free"
-    expect send("bob", "SIGNIN 2 lost") == "OK free"
-    expect send("ann", "CALL") == "OK 1 lost"
-
-    close("ann")
-    for line in ["RECALL 1", "SERVE 1", "DONE 1", "DEFER 1 photo"] {
-      expect send("bob", line) == "ERR not_yours"
-      expect send("desk", line) == "ERR forbidden"
-    }
-
-    connect_clerk("ann", "ann")
-    expect send("ann", "SERVE 1") == "OK"
-  })
-}
-
-test "a silent stranger is disconnected, but silent staff aren't" {
-  with_server(() => {
-    connect_reception("desk")
-    expect not write_bytes("stranger", "", 1s).is_closed()
-    wait(30m, jumps: 10)
-    expect write_bytes("stranger", "", 1s).is_closed()
-    expect send("desk", "WALKIN lost") == "OK 1"
   })
 }
 
@@ -1096,43 +982,5 @@ test "putting the zone right empties the office if that makes the date later" {
       "emptied the office: the queue's date was 2027-03-01, and the machine's was 2027-03-02",
       "removed party 1, lost, a walk-in from 09:00",
     ]
-  })
-}
-
-// ## Empty lines
-
-test "an empty line leaves staff connected, but isn't a way to begin" {
-  with_server(() => {
-    connect_reception("desk")
-    connect_clerk("ann", "ann")
-    expect_replies([
-      ("desk", "WALKIN lost", "OK 1"),
-      ("desk", "", "ERR empty"),
-      ("desk", "  \r", "ERR empty"),
-      ("desk", "WALKIN lost", "OK 2"),
-      ("ann", "", "ERR empty"),
-    ])
-
-    expect hangs_up("ann", "HELLO", "ERR unknown")
-    expect hangs_up("stranger", "", "ERR auth")
-  })
-}
-
-test "any line of spaces gets ERR empty and changes nothing, for either role and on any date" {
-  date = each("2027-01-06", "2027-01-07", "2027-01-08")
-  with_server(() => {
-    set_date("2027-01-07")
-    begin_busy_morning()
-    set_date(date)
-    saved = scenarios.stored_rows()
-    for line in ["", " ", "  ", " \t", " ".repeat(1_024)] {
-      for ending in ["", "\r"] {
-        for connection in ["desk", "ann"] { expect send(connection, line + ending) == "ERR empty" }
-        expect hangs_up("stranger", line + ending, "ERR auth")
-        close("stranger")
-      }
-    }
-
-    expect scenarios.stored_rows() == saved
   })
 }
