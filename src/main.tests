@@ -1,17 +1,14 @@
 // These tests run the real main on a simulated network, disk and clock.
-import sim
 import tasks
-import tzdata
 import server/scenarios {
   checkpoint, close, move_clock, power_loss, remove_file, set_disk_fault, start, write_file,
 }
 import ./helpers { TestOffice }
-import ./parties { Number }
-import ./state { State }
+import ./scenes/disturbances { take_disturbed_step }
 import ./scenes/machine { rubbish, set_clock, set_date, set_zone, zone_file }
 import ./scenes/server {
-  begin_busy_morning, begin_with_a_book, connect_clerk, connect_reception, expect_accepted,
-  expect_replies, hangs_up, send, whereabouts, with_server,
+  begin_busy_morning, connect_clerk, connect_reception, expect_accepted, expect_replies, hangs_up,
+  send, whereabouts, with_server,
 }
 
 with scenarios
@@ -523,70 +520,6 @@ test "a machine that has never had a zone stays in UTC, and nothing is logged" {
   })
 }
 
-// Their dates differ for much of the day, and some change their clocks in March or April.
-const zone_names = [
-  "UTC", "Australia/Sydney", "America/Los_Angeles", "Europe/Berlin", "Asia/Kolkata",
-]
-
-// Changes the machine's zone or clock, or neither. `office` is given the zone if it can be read.
-fn disturb_machine(edit office: TestOffice) {
-  name = sim.one_of(zone_names)
-  match Sim.below(12) {
-    0..=2 => {
-      set_zone(name)
-      office.time_zone = tzdata.load(name) else panic("not a zone")
-    }
-    3 => remove_file(zone_file)
-    4 => write_file(zone_file, sim.one_of(rubbish))
-    5 => {
-      whole = tzdata.tzif(name) else panic("not a zone")
-      write_file(zone_file, whole[..Sim.below(whole.size)])  // It's still being copied.
-    }
-    6 => move_clock(sim.one_of([-1h, 20m, 1h, 5h, 24h * 30]))
-    7..=8 => move_clock(1s * (Sim.below(120) - 70))
-    else => {}
-  }
-}
-
-// Returns a request that depends on the date or the time, and whether it's a clerk's.
-fn some_timed_request(office: TestOffice) -> (Text, Bool) {
-  today = office.time_zone.format("%F", Clock.now())
-  soon = office.time_zone.format("%H:%M", Clock.now() + sim.one_of([-15m, 0m, 5m, 1h]))
-  number = 1 + Sim.below(office.state.last_number + 1)
-  held = office.state.party_at(1)?.0 else Number(number)
-  if Sim.below(3) == 0 {
-    return (sim.one_of(["SIGNIN 1 lost", "CALL", "DEFER {held} photo"]), true)
-  }
-
-  line = sim.one_of([
-    "WALKIN lost",
-    "APPOINTMENT {soon} lost",
-    "BOOK B{number} {today} {soon} lost",
-    "ARRIVE B{number}",
-    "RETURN {number}",
-    "NEWDAY {today}",
-    "QUEUE",
-    "BOOKINGS",
-    "WHY {number}",
-    "WAIT {number}",
-  ])
-  (line, false)
-}
-
-// Disturbs the machine, and then sends one request to both the server and `office`.
-fn take_disturbed_step(edit office: TestOffice) {
-  if Sim.below(8) == 0 {
-    close("desk")
-    connect_reception("desk")
-  }
-
-  disturb_machine(edit office)
-  (line, is_clerks) = some_timed_request(office)
-  office.now = Clock.now()
-  expected = if is_clerks { office.clerk("ann", line) } else { office.reception(line) }
-  expect_replies([(if is_clerks { "ann" } else { "desk" }, line, expected)])
-}
-
 // A TestOffice remembers nothing but what's saved, so it's like a server that has just started.
 test "however the zone and clock change, a running server replies as one that has just started" {
   set_time_limit(120s)
@@ -633,185 +566,6 @@ test "after the clock goes back a few seconds to before midnight, NEWDAY lets wo
   })
 }
 
-// ## Who is removed when the office is emptied
-
-// Returns the lines that say that the office was emptied, or who was in it.
-fn removals_logged(since: scenarios.Checkpoint) -> List<Text> {
-  since.log_lines().filter(line => line.contains("emptied") or line.contains("party"))
-}
-
-test "a date that jumps ahead logs who was removed, once a command has emptied the office" {
-  with_server(() => {
-    set_date("2027-01-07")
-    connect_reception("desk")
-    connect_clerk("ann", "ann")
-    since = checkpoint()
-    expect send("desk", "WALKIN lost") == "OK 1"
-    expect send("desk", "APPOINTMENT 09:30 renewal child") == "OK 2"
-
-    set_date("2027-01-08")
-    expect_replies([("desk", "QUEUE", "OK 0"), ("ann", "CALL", "ERR closed")])
-    expect removals_logged(since) == []
-    expect send("ann", "SIGNIN 1 lost") == "OK free"
-    expect removals_logged(since) == [
-      "emptied the office: the queue's date was 2027-01-07, and the machine's was 2027-01-08",
-      "removed party 1, lost, a walk-in from 09:00",
-      `removed party 2, "renewal child", with an appointment at 09:30`,
-    ]
-
-    // This closes Ann's counter, but removes nobody. A restart doesn't repeat the lines.
-    later = checkpoint()
-    set_date("2027-01-07")
-    expect send("desk", "NEWDAY 2027-01-07") == "OK"
-    start([])
-    connect_reception("after")
-    expect whereabouts("after") == ""
-    expect removals_logged(later) == []
-  })
-}
-
-test "NEWDAY logs who was removed" {
-  with_server(() => {
-    set_date("2027-01-08")
-    connect_reception("desk")
-    expect send("desk", "WALKIN urgent") == "OK 1"
-
-    set_date("2027-01-07")
-    since = checkpoint()
-    expect send("desk", "NEWDAY 2027-01-07") == "OK"
-    expect removals_logged(since) == [
-      "emptied the office: the queue's date was 2027-01-08, and the machine's was 2027-01-07",
-      "removed party 1, urgent, a walk-in from 09:00",
-    ]
-  })
-}
-
-// Returns what the log has to say, once a request has left `office` as it is. Everyone needs
-// `lost`.
-fn removals_due(before: State, office: TestOffice) -> List<Text> {
-  if office.state.day == before.day or before.entries().is_empty() { return [] }
-  today = office.time_zone.format("%F", office.now)
-  heading = "emptied the office: the queue's date was {before.day}, and the machine's was {today}"
-  [heading] + before.entries().map(((number, party)) => {
-    (words, moment) = match party.priority {
-      :appointment(booked) => ("with an appointment at", booked)
-      :walk_in(_, joined) => ("a walk-in from", joined)
-    }
-
-    "removed party {number}, lost, {words} {office.time_zone.format("%H:%M", moment)}"
-  })
-}
-
-test "however the date changes, the log names just those who were removed, by the reply" {
-  set_time_limit(120s)
-  with_server(() => simulate(only: [], () => {
-    var office = TestOffice {}
-    connect_reception("desk")
-    connect_clerk("ann", "ann")
-    for _ in 0..40 {
-      (before, since) = (copy office.state, checkpoint())
-      take_disturbed_step(edit office)
-      expect removals_logged(since) == removals_due(before, office)
-    }
-  }))
-}
-
-const busy_morning_removals: List<Text> = [
-  "removed party 1, lost, a walk-in from 09:00",
-  "removed party 2, lost, a walk-in from 09:00",
-  "removed party 3, lost, a walk-in from 09:00",
-]
-
-test "whatever fails, the log names everyone if the office was emptied, and nobody if it wasn't" {
-  set_time_limit(120s)
-  (date, line) = each(("2027-01-08", "WALKIN first"), ("2027-01-06", "NEWDAY 2027-01-06"))
-  with_server(() => {
-    set_date("2027-01-07")
-    begin_busy_morning()
-    set_date(date)
-    since = checkpoint()
-    _ = simulate(() => send("desk", line))
-
-    set_date("2027-01-06")  // So that QUEUE lists whoever is saved.
-    connect_reception("after")
-    if whereabouts("after") == "2 serving, 3 waiting, 1 away" {
-      expect removals_logged(since) == []
-    } else {
-      // A fault can have the lines written twice.
-      heading = "emptied the office: the queue's date was 2027-01-07, and the machine's was {date}"
-      expect Set.of(removals_logged(since)).keys() == [heading] + busy_morning_removals
-    }
-  })
-}
-
-test "when several requests begin a new day at once, each party is logged once" {
-  with_server(() => {
-    set_date("2027-01-07")
-    begin_busy_morning()
-    set_date("2027-01-08")
-    since = checkpoint()
-    requests = [("desk", "WALKIN first"), ("ann", "SIGNIN 1 lost"), ("bob", "SIGNIN 2 lost")]
-    replies = simulate(only: [], () => tasks.map(requests, ((who, line)) => send(who, line)))
-    expect replies == ["OK 1", "OK free", "OK free"]
-    expect removals_logged(since).get(0)?.starts_with("emptied") == true
-    expect removals_logged(since)[1..] == busy_morning_removals
-  })
-}
-
-test "a NEWDAY that isn't saved logs nobody, and one that's sent again logs everyone" {
-  fault: scenarios.DiskFault = each(scenarios.DiskFault.full, scenarios.DiskFault.error)
-  with_server(() => {
-    set_date("2027-01-07")
-    begin_busy_morning()
-    set_date("2027-01-06")
-    since = checkpoint()
-    set_disk_fault(fault)
-    expect hangs_up("desk", "NEWDAY 2027-01-06", "ERR down")
-    connect_reception("meanwhile")
-    expect whereabouts("meanwhile") == "2 serving, 3 waiting, 1 away"
-    expect removals_logged(since) == []
-
-    set_disk_fault(:ok)
-    expect send("meanwhile", "NEWDAY 2027-01-06") == "OK"
-    expect removals_logged(since)[1..] == busy_morning_removals
-  })
-}
-
-test "a disk that fails just after the office is emptied stops neither the reply nor the log" {
-  with_server(() => {
-    set_date("2027-01-07")
-    begin_busy_morning()
-    set_date("2027-01-08")
-    since = checkpoint()
-    set_disk_fault(:error_after(1))
-    expect send("desk", "WALKIN first") == "OK 1"
-    expect removals_logged(since)[1..] == busy_morning_removals
-    expect send("desk", "QUEUE") == "OK 1\n1 waiting walk_in first"
-  })
-}
-
-test "the log names every kind of party, by number" {
-  with_server(() => {
-    begin_with_a_book()
-    connect_clerk("ann", "ann")
-    expect_accepted("desk", ["WALKIN first", "WALKIN first+urgent child", "ARRIVE B2 renewal"])
-    expect_accepted("ann", ["SIGNIN 1 first+renewal", "CALL", "DEFER 1 photo", "CALL"])
-
-    move_clock(40m)
-    expect_replies([("desk", "ARRIVE C3", "OK 4 late"), ("desk", "RETURN 1", "OK late")])
-    set_date("2027-01-09")
-    since = checkpoint()
-    expect send("desk", "CANCEL B2") == "OK"
-    expect removals_logged(since) == [
-      "emptied the office: the queue's date was 2027-01-07, and the machine's was 2027-01-09",
-      "removed party 1, first, a walk-in from 09:40",
-      `removed party 2, "first+urgent child", a walk-in from 09:00`,
-      "removed party 3, renewal, with an appointment at 09:30",
-      "removed party 4, lost, a walk-in from 09:40",
-    ]
-  })
-}
-
 // ## What README.md says to do after a correction
 
 test "an appointment keeps its instant when the zone is put right, until it's checked in again" {
@@ -841,21 +595,5 @@ test "a walk-in who is passed when a fast clock is put right can be called by nu
     connect_reception("after")
     expect whereabouts("after") == "3 waiting, 1 waiting, 2 waiting"
     expect_replies([("ann", "SIGNIN 1 lost", "OK free"), ("ann", "CALL 1", "OK 1 lost")])
-  })
-}
-
-test "putting the zone right empties the office if that makes the date later" {
-  with_server(() => {
-    set_clock("2027-03-01T22:00")
-    connect_reception("desk")
-    expect send("desk", "WALKIN lost") == "OK 1"
-
-    set_zone("Australia/Sydney")
-    since = checkpoint()
-    expect send("desk", "WALKIN first") == "OK 1"
-    expect removals_logged(since) == [
-      "emptied the office: the queue's date was 2027-03-01, and the machine's was 2027-03-02",
-      "removed party 1, lost, a walk-in from 09:00",
-    ]
   })
 }
