@@ -187,6 +187,16 @@ test "a malformed request is told why" {
   expect office.reception("SIGNIN 1 lost") == "ERR forbidden"
 }
 
+test "spare spaces, leading zeros and a repeated service make no difference" {
+  var office = TestOffice.on("2027-01-07")
+  office.expect_replies([
+    ("desk", "  WALKIN lost+lost\tchild ", "OK 1"),
+    ("ann", "SIGNIN 07 child+lost", "OK free"),
+    ("ann", "CALL 001", "OK 1 lost child"),
+    ("desk", "QUEUE", "OK 1 / 1 called 7 lost child"),
+  ])
+}
+
 test "while the date is behind, a request that's malformed or forbidden is still told so" {
   var office = TestOffice { now: Moment.epoch() + 48h }
   expect office.reception("WALKIN lost") == "OK 1"

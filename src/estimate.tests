@@ -70,6 +70,19 @@ test "a wait allows for each booking that's expected before the party would be c
   expect office.clerk("ann", "CALL") == "OK 1 renewal"
 }
 
+test "a booked party that's checked in by APPOINTMENT is counted twice, until CANCEL" {
+  var office = TestOffice.on("2027-01-07")
+  office.expect_replies([
+    ("ann", "SIGNIN 1 urgent+lost", "OK free"),
+    ("desk", "BOOK A 2027-01-07 09:00 urgent urgent", "OK"),
+    ("desk", "APPOINTMENT 09:00 urgent urgent", "OK 1"),
+    ("desk", "WALKIN lost", "OK 2"),
+    ("desk", "WAIT 2", "OK 80"),
+    ("desk", "CANCEL A", "OK"),
+    ("desk", "WAIT 2", "OK 40"),
+  ])
+}
+
 test "an idle counter waits for a booking, unless a lower-numbered one is free by then" {
   var office = TestOffice.on("2027-01-07")
   office.expect_replies([

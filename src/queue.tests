@@ -57,6 +57,17 @@ test "appointments for the same time go in order of arrival" {
   expect office.calling_order() == [1, 2]
 }
 
+test "an appointment's seconds count for its order, but aren't shown" {
+  var office = TestOffice.on("2027-01-07")
+  office.expect_replies([
+    ("desk", "APPOINTMENT 09:30:45 lost", "OK 1"),
+    ("desk", "APPOINTMENT 09:30:15 first", "OK 2"),
+    ("desk", "QUEUE", "OK 2 / 2 waiting early first / 1 waiting early lost"),
+    ("desk", "APPOINTMENT 9:30 lost", "ERR args"),
+  ])
+  expect office.reception("WHY 1").contains("their 09:30 appointment")
+}
+
 test "with other periods, a family passes just the walk-ins that came within its head start" {
   var office = TestOffice { policy: uneven_policy }
   office.check_in([

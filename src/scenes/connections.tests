@@ -93,6 +93,27 @@ test "a line that isn't a command closes the connection, and the lines after it 
   })
 }
 
+test "a command with the wrong arguments leaves staff connected, but an unknown word doesn't" {
+  with_server(() => {
+    for unknown in ["queue", "AUTH reception {token_of("rita")}"] {
+      connect_reception("desk")
+      connect_clerk("ann", "ann")
+      for connection in ["desk", "ann"] {
+        for line in [
+          "SIGNIN", "SIGNOUT 1", "CALL 1 2", "RECALL", "SERVE", "DONE", "DEFER 1", "WALKIN",
+          "APPOINTMENT", "BOOK", "BOOKINGS 1 2", "ARRIVE", "CANCEL", "RETURN", "LEAVE", "CLOSE",
+          "NEWDAY", "WAIT", "WHY", "QUEUE 1",
+        ] {
+          expect_replies([(connection, line, "ERR args")])
+        }
+
+        expect hangs_up(connection, unknown, "ERR unknown")
+        close(connection)
+      }
+    }
+  })
+}
+
 test "an empty line leaves staff connected, but isn't a way to begin" {
   with_server(() => {
     connect_reception("desk")

@@ -1,5 +1,5 @@
 // The machine's zone, which can change or go missing while the server runs.
-import server/scenarios { checkpoint, move_clock, remove_file, start, write_file }
+import server/scenarios { checkpoint, move_clock, remove_file, send_sigterm, start, write_file }
 import ../helpers { TestOffice }
 import ./disturbances { take_disturbed_step }
 import ./machine { rubbish, set_clock, set_date, set_zone, zone_file }
@@ -153,5 +153,28 @@ test "a machine that has never had a zone stays in UTC, and nothing is logged" {
     expect send("desk", "WALKIN lost") == "OK 1"
     expect send("desk", "WHY 1").contains("Walked in at 09:00.")
     expect not since.was_logged("zone")
+  })
+}
+
+test "a server doesn't start with a damaged zone, and with none takes UTC, even on a later date" {
+  with_server(() => {
+    set_clock("2027-03-03T01:00")  // It's 17:00 on the 2nd in Los Angeles.
+    set_zone("America/Los_Angeles")
+    start([])
+    connect_reception("desk")
+    expect send("desk", "WALKIN lost") == "OK 1"
+
+    send_sigterm()
+    write_file(zone_file, "rubbish")
+    since = checkpoint()
+    start([])
+    expect since.exit_codes() == [1]
+
+    remove_file(zone_file)
+    start([])
+    connect_reception("after")
+    expect_replies([("after", "QUEUE", "OK 0"), ("after", "WALKIN first", "OK 1")])
+    expect since.was_logged("the queue's date was 2027-03-02, and the machine's was 2027-03-03")
+    expect since.was_logged("removed party 1, lost, a walk-in from 01:00")
   })
 }
