@@ -57,50 +57,64 @@ pub fn parse(line: [u8], role: Role) -> Request {
 fn parse_request(line: [u8]) -> Request {
   text = line.utf8() else fail Rejection.unknown
   words = text.words().list()
-  match words {
-    [] => fail Rejection.empty
-    ["QUEUE"] => :query(:list)
-    ["WHY", number] => :query(:explain(parse_number(number)))
-    ["WAIT", number] => :query(:estimate(parse_number(number)))
-    ["BOOKINGS"] => :query(:bookings(none))
-    ["BOOKINGS", date] => :query(:bookings(parse_date(date)))
-    else => :command(parse_command(words))
-  }
+  [word, ..] = words else fail Rejection.empty
+  parse_words(word, words[1..])
 }
 
-fn parse_command(words: [Str]) -> Command {
-  match words {
-    ["SIGNIN", counter, offered] =>
-      :clerk(:sign_in(parse_counter(counter), parse_services(offered)))
-    ["SIGNOUT"] => :clerk(:sign_out)
-    ["CALL"] => :clerk(:call)
-    ["CALL", number] => :clerk(:call_number(parse_number(number)))
-    ["RECALL", number] => :clerk(:recall(parse_number(number)))
-    ["SERVE", number] => :clerk(:serve(parse_number(number)))
-    ["DONE", number] => :clerk(:finish(parse_number(number)))
-    ["DEFER", number, reason] => :clerk(:defer(parse_number(number), parse_deferral(reason)))
-    ["WALKIN", ..] => :reception(:check_in(none, parse_members(words[1..])))
-    ["APPOINTMENT", booked, ..] =>
-      :reception(:check_in(parse_time(booked), parse_members(words[2..])))
-    ["RETURN", number] => :reception(:come_back(parse_number(number)))
-    ["LEAVE", number] => :reception(:leave(parse_number(number)))
-    ["CLOSE", counter] => :reception(:close(parse_counter(counter)))
-    ["BOOK", reference, date, booked, ..] =>
-      :reception(:book(parse_reference(reference), parse_booking(date, booked, words[4..])))
-    ["ARRIVE", reference] => :reception(:arrive(parse_reference(reference), none))
-    ["ARRIVE", reference, ..] =>
-      :reception(:arrive(parse_reference(reference), parse_members(words[2..])))
-    ["CANCEL", reference] => :reception(:cancel(parse_reference(reference)))
-    ["NEWDAY", date] => :new_day(parse_date(date))
-    [word, ..] if is_command(word) => fail Rejection.args
+// `ERR unknown` closes the connection, and `ERR args` doesn't. So each command has one arm, which
+// matches on its word alone and then looks at the arguments.
+fn parse_words(word: Str, args: [Str]) -> Request {
+  match word {
+    "SIGNIN" => {
+      [counter, offered] = args else fail Rejection.args
+      :command(:clerk(:sign_in(parse_counter(counter), parse_services(offered))))
+    }
+    "SIGNOUT" => if args.is_empty() { :command(:clerk(:sign_out)) } else { fail Rejection.args }
+    "CALL" => {
+      if args.is_empty() { return :command(:clerk(:call)) }
+      :command(:clerk(:call_number(parse_number(only(args)))))
+    }
+    "RECALL" => :command(:clerk(:recall(parse_number(only(args)))))
+    "SERVE" => :command(:clerk(:serve(parse_number(only(args)))))
+    "DONE" => :command(:clerk(:finish(parse_number(only(args)))))
+    "DEFER" => {
+      [number, reason] = args else fail Rejection.args
+      :command(:clerk(:defer(parse_number(number), parse_deferral(reason))))
+    }
+    "WALKIN" => :command(:reception(:check_in(none, parse_members(args))))
+    "APPOINTMENT" => {
+      [booked, ..] = args else fail Rejection.args
+      :command(:reception(:check_in(parse_time(booked), parse_members(args[1..]))))
+    }
+    "RETURN" => :command(:reception(:come_back(parse_number(only(args)))))
+    "LEAVE" => :command(:reception(:leave(parse_number(only(args)))))
+    "CLOSE" => :command(:reception(:close(parse_counter(only(args)))))
+    "BOOK" => {
+      [reference, ..] = args else fail Rejection.args
+      :command(:reception(:book(parse_reference(reference), parse_booking(args[1..]))))
+    }
+    "ARRIVE" => {
+      [reference, ..] = args else fail Rejection.args
+      if args.size == 1 {
+        return :command(:reception(:arrive(parse_reference(reference), none)))
+      }
+
+      :command(:reception(:arrive(parse_reference(reference), parse_members(args[1..]))))
+    }
+    "CANCEL" => :command(:reception(:cancel(parse_reference(only(args)))))
+    "NEWDAY" => :command(:new_day(parse_date(only(args))))
+    "QUEUE" => if args.is_empty() { :query(:list) } else { fail Rejection.args }
+    "WHY" => :query(:explain(parse_number(only(args))))
+    "WAIT" => :query(:estimate(parse_number(only(args))))
+    "BOOKINGS" => :query(:bookings(if args.is_empty() { none } else { parse_date(only(args)) }))
     else => fail Rejection.unknown
   }
 }
 
-fn is_command(word: Str) -> Bool {
-  word is "SIGNIN" | "SIGNOUT" | "CALL" | "RECALL" | "SERVE" | "DONE" | "DEFER" | "WALKIN"
-    | "APPOINTMENT" | "RETURN" | "LEAVE" | "CLOSE" | "NEWDAY" | "QUEUE" | "WHY" | "WAIT" | "BOOK"
-    | "BOOKINGS" | "ARRIVE" | "CANCEL"
+// Returns the argument of a command that takes exactly one.
+fn only(args: [Str]) -> Str {
+  [arg] = args else fail Rejection.args
+  arg
 }
 
 fn parse_digits(word: Str) -> Int { word.parse_digits(10) else fail Rejection.args }
@@ -117,8 +131,9 @@ fn parse_date(word: Str) -> time.Date { time.Date.parse(word) else fail Rejectio
 
 fn parse_reference(word: Str) -> Reference { Reference.of(word) else fail Rejection.args }
 
-fn parse_booking(date: Str, booked: Str, members: [Str]) -> Booking {
-  Booking { date: parse_date(date), time: parse_time(booked), members: parse_members(members) }
+fn parse_booking(words: [Str]) -> Booking {
+  [date, booked, ..] = words else fail Rejection.args
+  Booking { date: parse_date(date), time: parse_time(booked), members: parse_members(words[2..]) }
 }
 
 fn parse_deferral(word: Str) -> Deferral { Deferral.from_name(word) else fail Rejection.args }
