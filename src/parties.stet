@@ -27,7 +27,7 @@ pub fn Party.is_family(self) -> Bool { @members.size > 1 }
 
 // Returns the counter that has the party, if one does.
 pub fn Party.counter(self) -> CounterId? {
-  // The rules in state.stet are written in terms of this function.
+  // The rules in state/rules.stet are written in terms of this function.
   claim if @status is :called(id, _) { result == id }
   claim if @status is :serving(id, _) { result == id }
   claim if @status is :waiting | :away(_, _) { result is none }

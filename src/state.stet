@@ -3,7 +3,6 @@ import time
 import server/saved_state
 import server/store
 import ./bookings { Booking, Reference }
-import ./change_rules
 import ./counters { Counter, CounterId }
 import ./parties { Deferral, Number, Party }
 import ./policy { Policy, Priority }
@@ -11,6 +10,8 @@ import ./queue { Entry }
 import ./rejection { Rejection, WrongDate }
 import ./removals { Removal }
 import ./services { Members, Service }
+
+part state/rules
 
 pub const max_parties = 1_000
 pub const max_bookings = 20_000
@@ -36,144 +37,6 @@ pub BookingIndexes is store.Indexes<Reference, Booking> {
 }
 
 pub State is store.Tables
-
-pub State is saved_state.Stored {
-  // This runs after every command, and nothing is saved if a rule is broken.
-  fn rules(before: State, after: State, edit tx: saved_state.Tx) {
-    now: Moment = tx.now - after.clock_lag
-
-    kept_counter = tx.keeps_rule(
-      "a party that's at one counter isn't called to another",
-      every_edit(before, after, (was, party) => change_rules.stays_at_counter(was, party)),
-    )
-    proved require kept_counter
-
-    kept_order = tx.keeps_rule(
-      "no early arrival is called ahead of a due appointment that the counter could serve",
-      calls_fairly(before, after, now),
-    )
-    proved require kept_order
-
-    kept_priority = tx.keeps_rule(
-      "a party keeps its priority, unless it's back after its deadline and so counts from now",
-      every_edit(before, after, (was, party) => change_rules.keeps_priority(was, party, now)),
-    )
-    proved require kept_priority
-
-    kept_deadline = tx.keeps_rule(
-      "a deadline is set at a counter, isn't already past, and doesn't move",
-      every_edit(before, after, (was, party) => change_rules.keeps_deadline(was, party, now)),
-    )
-    proved require kept_deadline
-
-    kept_appointment = tx.keeps_rule(
-      "a deadline isn't before the party's appointment, unless the day ends first",
-      after.parties.all_changes(before.parties, (_, _, new_party) => {
-        party = new_party else return true
-        change_rules.waits_for_appointment(party, after.day_end)
-      }),
-    )
-    proved require kept_appointment
-
-    kept_members = tx.keeps_rule(
-      "a party's members and their needs don't change",
-      every_edit(before, after, (was, party) => party.members == was.members),
-    )
-    proved require kept_members
-
-    kept_parties =
-      tx.keeps_rule("a party only goes by being served or by leaving", loses_nobody(before, after))
-    proved require kept_parties
-
-    kept_numbers =
-      tx.keeps_rule("no number is given twice in a day", gives_new_numbers(before, after))
-    proved require kept_numbers
-
-    kept_day = tx.keeps_rule(
-      "the date only goes back if the office is left empty, as it is by NEWDAY",
-      after.day >= before.day or after.is_empty(),
-    )
-    proved require kept_day
-
-    kept_bookings = tx.keeps_rule(
-      "a booking keeps its date, time and members, and stays served until its date is past",
-      after.bookings.all_changes(before.bookings, (_, old_booking, booking) => {
-        was = old_booking else return true
-        change_rules.keeps_booking(was, booking, after.day)
-      }),
-    )
-    proved require kept_bookings
-
-    kept_reference = tx.keeps_rule(
-      "a party keeps the booking that it checked in with, and can't be given one later",
-      every_edit(before, after, (was, party) => party.booking == was.booking),
-    )
-    proved require kept_reference
-
-    kept_served =
-      tx.keeps_rule("a party that has been served uses up its booking", marks_served(before, after))
-    proved require kept_served
-
-    if not tx.skips_proof {
-      proved require if before.is_valid() { after.is_valid() }
-      proved require if before.matches_book() { after.matches_book() }
-    }
-  }
-}
-
-// Returns whether a rule holds of each party that was edited. On a new day, the same number is a
-// different party.
-inline fn every_edit(before: State, after: State, rule: fn(Party, Party) -> Bool) -> Bool {
-  after.day > before.day or after.parties.all_changes(before.parties, (_, old_party, new_party) => {
-    (some(was), some(party)) = (old_party, new_party) else return true
-    rule(was, party)
-  })
-}
-
-// A party that comes to a counter was waiting, and if it's early, passes no due appointment. A new
-// day begins with nobody waiting, so its first change can't call anyone.
-fn calls_fairly(before: State, after: State, now: Moment) -> Bool {
-  if after.day > before.day {
-    return after.entries().all(((_, party)) => party.status is :waiting)
-  }
-
-  after.parties.all_changes(before.parties, (_, was, new_party) => {
-    party = new_party else return true
-    id = party.counter() else return true
-    if was?.counter() is not none { return true }
-    counter = after.counters.get(id) else return false
-    was?.status is some(:waiting)
-      and not before.entries()
-        .any(((_, other)) => change_rules.passes_due_early(party, other, counter, now))
-  })
-}
-
-fn loses_nobody(before: State, after: State) -> Bool {
-  after.day != before.day or after.parties.all_changes(before.parties, (number, was, party) => {
-    (some(gone), none) = (was, party) else return true
-    match gone.status {
-      :serving(_, _) => true
-      :called(_, _) => false
-      :waiting | :away(_, _) => after.last_to_leave == number
-    }
-  })
-}
-
-fn gives_new_numbers(before: State, after: State) -> Bool {
-  if after.day != before.day { return true }
-  after.last_number >= before.last_number
-    and after.parties.all_changes(before.parties, (number, was, _) => {
-      was is not none or before.last_number < Int(number) <= after.last_number
-    })
-}
-
-fn marks_served(before: State, after: State) -> Bool {
-  after.day != before.day or after.parties.all_changes(before.parties, (_, was, party) => {
-    (some(gone), none) = (was, party) else return true
-    (:serving(_, _), some(reference)) = (gone.status, gone.booking) else return true
-    after.bookings.get(reference)?.progress is some(:served)
-  })
-}
 
 pub const database = saved_state.Database<State>.new()
 
