@@ -19,16 +19,21 @@ pub const max_bookings = 20_000
 pub const max_bookings_per_date = 500
 
 pub type State {
+  // The office and the book.
   pub readonly day: time.Date = time.Date { year: 1970, month: 1, day: 1 },
   pub readonly day_end: Moment = Moment.epoch() + 24h - 1ms,  // The rules don't know the zone.
-  clock_lag: Duration = 0s,  // This gives the rules the command's time. See `follow_clock`.
   pub readonly last_number: Int = 0,
-  pub readonly last_to_leave: Number? = none,  // This lets the rules tell leaving from being lost.
   pub readonly parties: store.Table<Number, Party> = store.Table(),
   pub readonly counters: store.Table<CounterId, Counter> = store.Table(),
   pub readonly bookings: store.Table<Reference, Booking, store.InMemory, BookingIndexes> =
     store.Table(),
-  pub readonly unlogged: List<Removal> = [],  // This is saved, so that a crash can't skip the log.
+
+  // These only serve the rules on saves, which see nothing of a command but the state it leaves.
+  clock_lag: Duration = 0s,  // This gives them the command's time. See `follow_clock`.
+  pub readonly last_to_leave: Number? = none,  // This lets them tell leaving from being lost.
+
+  // This only serves the log. It's saved so that a crash can't skip the lines.
+  pub readonly unlogged: List<Removal> = [],
 }
 
 pub data BookingIndexes { date: store.Index<time.Date> }
@@ -43,6 +48,8 @@ pub const database = saved_state.Database<State>.new()
 
 pub fn State.new() -> State { State {} }
 
+// ## Lookups
+
 pub fn State.is_stale(self, today: time.Date) -> Bool { today > @day }
 
 // Fails if the machine's date is behind the queue's, since there's no telling which one is true.
@@ -50,29 +57,17 @@ pub fn State.check_date(self, today: time.Date) {
   if today < @day { fail WrongDate { machine: today, queue: @day } }
 }
 
-// Returns the time that a command goes by. The store's own time stands still if the clock goes back
-// by under a minute, so the command and the rules go by the clock instead.
-pub fn State.follow_clock(edit self, clock: Moment, store_time: Moment) -> Moment {
-  now = min(clock, store_time)
-  @clock_lag = store_time - now
-  now
-}
-
-pub fn State.take_unlogged(edit self) -> List<Removal> {
-  // This is the only change that isn't a command, and it leaves the office and the book alone.
-  claim result == old @unlogged and identical(self, State { ..old self, unlogged: [] })
-
-  replace(edit @unlogged, [])
-}
-
-// ## Lookups
-
 // Returns whether the office is as it is when a day begins.
 pub fn State.is_empty(self) -> Bool {
   @parties.size() == 0 and @counters.size() == 0 and @last_number == 0 and @last_to_leave is none
 }
 
-pub fn State.entries(self) -> List<Entry> { @parties.all().to_list() }
+// Returns everyone in order of number, which the log, QUEUE and `estimate.wait_for` rely on.
+pub fn State.entries(self) -> List<Entry> {
+  claim every i in 1..result.size { result[i - 1].0 < result[i].0 }
+
+  @parties.all().to_list()
+}
 
 pub fn State.party(self, number: Number) -> Party {
   @parties.get(number) else fail Rejection.missing
@@ -124,4 +119,21 @@ pub fn State.bookings_on(self, date: time.Date) -> List<(Reference, Booking)> {
   }
 
   @bookings.all_with_key(it => it.date, date).to_list().sorted_by(((_, booking)) => booking.time)
+}
+
+// ## What talk.stet does around a command
+
+// Returns the time that a command goes by. The store's own time stands still if the clock goes back
+// by under a minute, so the command and the rules go by the clock instead.
+pub fn State.follow_clock(edit self, clock: Moment, store_time: Moment) -> Moment {
+  now = min(clock, store_time)
+  @clock_lag = store_time - now
+  now
+}
+
+pub fn State.take_unlogged(edit self) -> List<Removal> {
+  // This is the only change that isn't a command, and it leaves the office and the book alone.
+  claim result == old @unlogged and identical(self, State { ..old self, unlogged: [] })
+
+  replace(edit @unlogged, [])
 }
