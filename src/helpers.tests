@@ -54,7 +54,9 @@ pub fn TestOffice.reception(edit self, line: Str) -> Text { @send(:reception, "r
 
 pub fn TestOffice.clerk(edit self, name: Str, line: Str) -> Text { @send(:clerk, name, line) }
 
-// Handles a request as talk.stet does. A rejected request's draft is discarded.
+// Runs a request by the server's own parser, commands and queries, and discards a rejected one's
+// draft. There's no store, so the rules on saves don't run, and it goes by `now` with no need for
+// `follow_clock`. There's no log either, so removals are just forgotten. Scenes test all of those.
 fn TestOffice.send(edit self, role: Role, name: Str, line: Str) -> Text {
   office = Office { policy: @policy, time_zone: @time_zone }
   var draft = copy @state
@@ -70,6 +72,7 @@ fn TestOffice.send(edit self, role: Role, name: Str, line: Str) -> Text {
     }
   }
 
+  _ = draft.take_unlogged()
   @state = draft
   reply
 }

@@ -9,7 +9,7 @@ import ./commands
 import ./local_zone
 import ./office { Office }
 import ./policy { Policy }
-import ./protocol
+import ./protocol { Command, Query }
 import ./queries
 import ./rejection { Rejection, WrongDate }
 import ./staff { Roster, Staff }
@@ -72,7 +72,8 @@ fn authenticate(socket: net.Conn, roster: Roster, line: [u8]) -> Staff {
   roster.authenticate(socket, role, token)
 }
 
-// A command is one change to the store, which saves nothing if it's rejected.
+// Returns the reply to a line. A command is one change to the store, and each time that removals
+// are logged is another, so even a query can make one.
 fn respond(office: Office, caller: Staff, line: [u8]) -> Text {
   // A command runs as it was parsed for the caller's role, in their name and with the office's
   // settings.
@@ -85,24 +86,30 @@ fn respond(office: Office, caller: Staff, line: [u8]) -> Text {
   claim before queries.answer(_, _, _, _) { caller.role is :reception }
 
   request = protocol.parse(line, caller.role)
-  log_removals(office)  // A crash or a failed disk may have left some.
+  log_removals(office)  // A crash or a failed disk may have left some from an earlier command.
   match request {
-    :query(query) => {
-      // An estimate for a full room and book can take a second, and clerks shouldn't wait for it.
-      (saved, now) = (database.state(), Clock.now())
-      cores.compute(() => queries.answer(saved, office, query, now))
-        else fail listener.EndReason.aborted
-    }
+    :query(query) => answer_query(office, query)
     :command(command) => {
-      reply = database.change(rules.no_caller(), (state, tx) => {
-        now = state.follow_clock(Clock.now(), tx.now)
-        commands.run(edit state, office, caller.name, command, now)
-      })
-
-      log_removals(office)
+      reply = save_command(office, caller, command)
+      log_removals(office)  // This command may have emptied the office.
       reply
     }
   }
+}
+
+// An estimate for a full room and book can take a second, and clerks shouldn't wait for it.
+fn answer_query(office: Office, query: Query) -> Text {
+  (saved, now) = (database.state(), Clock.now())
+  cores.compute(() => queries.answer(saved, office, query, now))
+    else fail listener.EndReason.aborted
+}
+
+// Runs a command as one change to the store, which saves nothing if it's rejected.
+fn save_command(office: Office, caller: Staff, command: Command) -> Text {
+  database.change(rules.no_caller(), (state, tx) => {
+    now = state.follow_clock(Clock.now(), tx.now)
+    commands.run(edit state, office, caller.name, command, now)
+  })
 }
 
 // A removal is logged after it has been saved, and before it's forgotten. So a fault can have it
