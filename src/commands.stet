@@ -61,6 +61,9 @@ pub fn run(edit state: State, office: Office, caller: Str, command: Command, now
   // The rules on saved changes are told when the day really ends.
   claim if succeeds { state.day_end == office.day_end(today) }
 
+  // No command changes the time that those rules judge it by.
+  claim state.clock_lag == before.clock_lag
+
   // A command leaves alone every party that it isn't about, and only DONE and LEAVE remove one.
   claim if is_same_day and succeeds {
     spares_others(command, before.counter_of(caller), before, state)

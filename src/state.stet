@@ -29,7 +29,7 @@ pub type State {
     store.Table(),
 
   // These only serve the rules on saves, which see nothing of a command but the state it leaves.
-  clock_lag: Duration = 0s,  // This gives them the command's time. See `follow_clock`.
+  pub readonly clock_lag: Duration = 0s,       // See "The time that a command goes by", below.
   pub readonly last_to_leave: Number? = none,  // This lets them tell leaving from being lost.
 
   // This only serves the log. It's saved so that a crash can't skip the lines.
@@ -121,15 +121,25 @@ pub fn State.bookings_on(self, date: time.Date) -> List<(Reference, Booking)> {
   @bookings.all_with_key(it => it.date, date).to_list().sorted_by(((_, booking)) => booking.time)
 }
 
-// ## What talk.stet does around a command
+// ## The time that a command goes by
+//
+// A command goes by the machine's clock, as a query does, and the rules on saves have to judge it
+// by the same time. But they're only given the store's own time, which stands still if the clock
+// goes back by under a minute. So before each command, talk.stet has `follow_clock` save how far
+// the clock lags the store, and the rules take that off again with `command_time`. A command that
+// edited the lag could excuse itself from them, so `commands.run` claims that none does.
 
-// Returns the time that a command goes by. The store's own time stands still if the clock goes back
-// by under a minute, so the command and the rules go by the clock instead.
+// Returns the time to give the command.
 pub fn State.follow_clock(edit self, clock: Moment, store_time: Moment) -> Moment {
   now = min(clock, store_time)
   @clock_lag = store_time - now
   now
 }
+
+// Returns the time that the command was given.
+fn State.command_time(self, store_time: Moment) -> Moment { store_time - @clock_lag }
+
+// ## The log
 
 pub fn State.take_unlogged(edit self) -> List<Removal> {
   // This is the only change that isn't a command, and it leaves the office and the book alone.

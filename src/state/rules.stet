@@ -3,9 +3,9 @@
 part of state
 
 pub State is saved_state.Stored {
-  // This runs after every command, and nothing is saved if a rule is broken.
+  // This runs after every change, and nothing is saved if a rule is broken.
   fn rules(before: State, after: State, edit tx: saved_state.Tx) {
-    now: Moment = tx.now - after.clock_lag
+    now = after.command_time(tx.now)
 
     kept_counter = tx.keeps_rule(
       "a party that's at one counter isn't called to another",
