@@ -198,13 +198,32 @@ pub fn run(edit state: State, office: Office, caller: Str, command: Command, now
   // A booking never has two parties in the office, or any once it has been served or removed.
   claim if succeeds and before.matches_book() { state.matches_book() }
 
-  date = office.date(now)
-  if command is :new_day(true_date) { state.go_back_to(date, true_date) }
-  state.move_to(date, office.day_end(date))
+  carry_out(edit state, office, caller, command, now)
+}
+
+// Each command first brings the office to the machine's date. Only NEWDAY can take it back.
+fn carry_out(
+  edit state: State,
+  office: Office,
+  caller: Str,
+  command: Command,
+  now: Moment,
+) -> Text {
+  today = office.date(now)
+  day_end = office.day_end(today)
   match command {
-    :clerk(action) => run_for_clerk(edit state, office, caller, action, now)
-    :reception(action) => run_for_reception(edit state, office, action, now)
-    :new_day(_) => "OK"
+    :clerk(action) => {
+      state.move_to(today, day_end)
+      run_for_clerk(edit state, office, caller, action, now)
+    }
+    :reception(action) => {
+      state.move_to(today, day_end)
+      run_for_reception(edit state, office, action, now)
+    }
+    :new_day(true_date) => {
+      state.go_back_to(today, day_end, true_date)
+      "OK"
+    }
   }
 }
 

@@ -183,9 +183,13 @@ test "the date can only go back if nothing is left of the old day" {
   var before = office_with(away)
   before.sign_in("ann", 1, [:lost])
   earlier = time.date(booked - 24h)
-  expect allows(before, booked - 24h, state => state.go_back_to(earlier, earlier))
+  expect allows(
+    before,
+    booked - 24h,
+    state => state.go_back_to(earlier, before.day_end - 24h, earlier),
+  )
   expect not allows(before, booked - 24h, state => {
-    state.go_back_to(earlier, earlier)
+    state.go_back_to(earlier, before.day_end - 24h, earlier)
     match each(0..3) {
       0 => state.parties.put(Number(1), before.party(Number(1)))
       1 => state.sign_in("ann", 1, [:lost])

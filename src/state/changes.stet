@@ -11,10 +11,11 @@ pub fn State.move_to(edit self, today: time.Date, day_end: Moment) {
 }
 
 // Empties the office and takes its date back to the machine's, if reception confirms that one.
-pub fn State.go_back_to(edit self, today: time.Date, true_date: time.Date) {
+pub fn State.go_back_to(edit self, today: time.Date, day_end: Moment, true_date: time.Date) {
   if today >= @day { fail Rejection.not_behind }
   if true_date != today { fail WrongDate { machine: today, queue: @day } }
   @begin_day(today)
+  @day_end = day_end
 }
 
 fn State.begin_day(edit self, today: time.Date) {
