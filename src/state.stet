@@ -63,10 +63,11 @@ pub fn State.is_empty(self) -> Bool {
 }
 
 // Returns everyone in order of number, which the log, QUEUE and `estimate.wait_for` rely on.
-pub fn State.entries(self) -> List<Entry> {
-  claim every i in 1..result.size { result[i - 1].0 < result[i].0 }
+pub fn State.entries(self) -> List<Entry> { @parties.all().to_list() }
 
-  @parties.all().to_list()
+// As a claim on `entries` itself, this would swamp the proof of `calls_fairly`.
+pub proof fn entries_are_in_order(state: State) {
+  claim every i in 1..state.entries().size { state.entries()[i - 1].0 < state.entries()[i].0 }
 }
 
 pub fn State.party(self, number: Number) -> Party {
