@@ -47,7 +47,8 @@ fn run_for_clerk(
   command: ClerkCommand,
   now: Moment,
 ) -> Text {
-  // Without this, the same claim on `run` takes a long search.
+  // These three repeat claims of `run`, so that its proofs are split by role. Without them, those
+  // take a long search.
   claim if succeeds {
     spares_others(:clerk(command), (old state).counter_of(clerk), old state, state)
   }
@@ -88,6 +89,7 @@ fn run_for_clerk(
 }
 
 fn call(edit state: State, id: CounterId, policy: Policy, now: Moment) -> Text {
+  // This repeats a claim of `run`, whose proof is too large to find without it.
   claim if (old state).counters.row(id) is not none and (old state).is_free(id) {
     succeeds and is_right_call(old state, state, id, policy, now, result)
   }
@@ -108,6 +110,7 @@ fn run_for_reception(
   command: ReceptionCommand,
   now: Moment,
 ) -> Text {
+  // These repeat claims of `run`, for the same reason as in `run_for_clerk`.
   claim if succeeds and (old state).matches_book() { state.matches_book() }
   claim if succeeds and (old state).is_valid() { state.is_valid() }
 
@@ -156,6 +159,9 @@ fn arrive(
   now: Moment,
 ) -> Text {
   spec before = old state
+
+  // This repeats a claim of `run`, so that the one command that gives a party a booking has its own
+  // small proof. The other two claims are only made here.
   claim if succeeds and before.matches_book() { state.matches_book() }
 
   // ARRIVE can be sent again. It changes nothing, and gives the number of the booking's own party.
