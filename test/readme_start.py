@@ -10,8 +10,9 @@ import shutil
 import signal
 import socket
 import subprocess
-import time
 from pathlib import Path
+
+from noon import TODAY, ZONE
 
 PORT = int(os.environ["PORT"])
 HOME = Path("a home").resolve()
@@ -20,11 +21,6 @@ README = (Path(__file__).resolve().parent.parent / "README.md").read_text()
 # The first block of commands that starts the server is only for trying it out.
 STARTS = [block for block in re.findall(r"(?:^    .*\n)+", README, re.M) if "--listen" in block]
 _, FIRST_START, LATER_START = STARTS
-
-# A zone in which it's about noon, so that the day can't end during the test.
-STARTED = time.time()
-HOURS_SINCE_NOON = time.gmtime(STARTED).tm_hour - 12
-TODAY = time.strftime("%Y-%m-%d", time.gmtime(STARTED - HOURS_SINCE_NOON * 3600))
 
 
 @contextlib.contextmanager
@@ -35,7 +31,7 @@ def started(commands, folder):
         env={
             "PATH": os.environ["PATH"],
             "HOME": str(HOME),
-            "TZ": f"TEST{HOURS_SINCE_NOON}",
+            "TZ": ZONE,
             "CLERKS": "ann:ann-example-token",
             "RECEPTION": "rita:rita-example-token",
         },

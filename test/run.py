@@ -10,9 +10,10 @@ import os
 import resource
 import socket
 import subprocess
-import time
 from concurrent.futures import ThreadPoolExecutor
 from pathlib import Path
+
+from noon import YESTERDAY, YESTERDAYS_ZONE, ZONE
 
 PORT = int(os.environ["PORT"])
 CLERKS = [f"clerk{counter}" for counter in range(1, 100)]
@@ -21,13 +22,6 @@ ALL_SERVICES = "first+renewal+child+lost+urgent+collection"
 LARGEST_PARTY = " ".join([ALL_SERVICES] * 20)
 LARGEST_PARTY_MINUTES = 20 * 73
 MAX_FILES = 256
-
-# Two zones, a day apart, in which it's about noon, so that the day can't end during the test.
-STARTED = time.time()
-HOURS_SINCE_NOON = (time.gmtime(STARTED).tm_hour - 12) % 24
-ZONE = f"TEST{HOURS_SINCE_NOON - 24}"
-YESTERDAYS_ZONE = f"TEST{HOURS_SINCE_NOON}"
-YESTERDAY = time.strftime("%Y-%m-%d", time.gmtime(STARTED - HOURS_SINCE_NOON * 3600))
 
 
 def token_of(name):
@@ -161,7 +155,7 @@ def check_who_was_removed(log):
 
 
 def date_after(days):
-    return datetime.date.fromisoformat(YESTERDAY) + datetime.timedelta(days)
+    return YESTERDAY + datetime.timedelta(days)
 
 
 def reference(i):
