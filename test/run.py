@@ -5,6 +5,7 @@ office. Last, it fills the book and works from it on the next day, calling by nu
 
 The test runner sets PROGRAM and PORT.
 """
+import contextlib
 import datetime
 import os
 import resource
@@ -28,7 +29,10 @@ def token_of(name):
     return f"a-token-for-tests-{name}"
 
 
-def start_server(max_files=None, zone=ZONE, log=None):
+@contextlib.contextmanager
+def running_server(max_files=None, zone=ZONE, log=None):
+    """Starts the server on the data that the last one left, and kills it when the block ends."""
+
     def limit_files():
         resource.setrlimit(resource.RLIMIT_NOFILE, (max_files, max_files))
 
@@ -44,8 +48,12 @@ def start_server(max_files=None, zone=ZONE, log=None):
         stderr=log,
         preexec_fn=limit_files if max_files else None,
     )
-    assert server.stdout.readline().startswith(b"listening on")
-    return server
+    try:
+        assert server.stdout.readline().startswith(b"listening on")
+        yield server
+    finally:
+        server.kill()
+        server.wait()
 
 
 class Overloaded(Exception):
@@ -231,44 +239,32 @@ def call_by_number():
 
 
 def main():
-    server = start_server()
-    try:
+    with running_server():
         fill_the_room()
-        server.kill()
-        server.wait()
 
-        server = start_server()
+    with running_server() as server:
         ask_about_the_last_party()
         serve_everyone()
         check_the_zone_and_the_grace_period()
-
         server.terminate()
         assert server.wait(10) == 0
 
-        server = start_server(MAX_FILES)
+    with running_server(MAX_FILES):
         connect_until_overloaded()
-        server.kill()
-        server.wait()
 
-        server = start_server()
+    with running_server():
         fill_the_room_again()
-        server.kill()
-        server.wait()
 
-        log = Path("server.log")
-        server = start_server(zone=YESTERDAYS_ZONE, log=log.open("w"))
+    log = Path("server.log")
+    with running_server(zone=YESTERDAYS_ZONE, log=log.open("w")):
         begin_a_new_day()
         check_who_was_removed(log)
         fill_the_book()
-        server.kill()
-        server.wait()
 
-        server = start_server()
+    with running_server():
         make_room_in_the_book()
         work_from_the_book()
         call_by_number()
-    finally:
-        server.kill()
 
 
 main()
