@@ -1,28 +1,170 @@
 # Passport Counter Caller
 
-A TCP server that tells passport clerks whom to call next. Reception checks parties in, each clerk
-signs in with the services that their counter handles, and the server chooses among appointments,
-walk-ins, families and people who were sent away to fix their papers. The queue and the appointment
-book are saved on disk.
+This is a server that tells the clerks in a passport office whom to call next. Reception checks in
+each party, which is one person or a family, and gives it a number. Each clerk signs in with the
+services that their counter handles. When a clerk is free, the server chooses among appointments,
+walk-ins, families and people who were sent away to fix their papers. It also keeps the appointment
+book, and can estimate a party's wait and explain its place in the queue.
 
-## Running it
-To try it out:
+Staff talk to it over TCP, one line of text at a time. The queue and the book are saved on disk.
+
+## Try it
+This example takes one family from the door to the end of its visit. It needs three terminals. In
+the first, from this folder, build the server and start it with an empty office:
 
     stet build
     export CLERKS=ann:ann-example-token,bob:bob-example-token
     export RECEPTION=rita:rita-example-token
-    tmp/main --listen 127.0.0.1:7000
+    tmp/main --listen 127.0.0.1:7000 --data "$(mktemp -d)"
 
-That keeps its data in `data`, under whichever folder it's started from. For real use, set `CLERKS`
-and `RECEPTION` in the same way, and give the program and its data a fixed place. The first time,
-from this folder:
+Once it says that it's listening, connect to it from the second terminal. Any program that sends
+lines over TCP will do, such as `nc` or `curl`:
+
+    curl -N telnet://127.0.0.1:7000
+
+Type each line that follows a `>`, and you'll get the reply that's below it. Send the first within a
+minute, or the server hangs up. Here you're Rita at reception, and you check in two people who have
+no appointment. One needs a renewal, and the other a child's passport.
+
+    > AUTH reception rita-example-token
+    OK rita
+    > WALKIN renewal child
+    OK 1
+    > QUEUE
+    OK 1
+    1 waiting walk_in renewal child
+
+They're party 1. Now connect in the same way from the third terminal, as Ann, who is a clerk. She
+opens counter 3 for both services, calls the next party, starts to serve it and finishes.
+
+    > AUTH clerk ann-example-token
+    OK ann
+    > SIGNIN 3 renewal+child
+    OK free
+    > CALL
+    OK 1 renewal child
+    > SERVE 1
+    OK
+    > DONE 1
+    OK
+
+Press Ctrl-C in each terminal to stop. Before an office relies on the server, read
+[Running it in an office](#running-it-in-an-office). [The protocol](#the-protocol) lists every
+request.
+
+## What's proved
+The proofs take the library's store to work as its authors say, and don't rule out a panic. They
+hold for any grace periods. They go by the machine's clock and zone, so moving either to a later
+date can still empty the office, even before a deadline.
+
+These hold for every change that's saved, whichever command made it (`State.rules` in
+src/state/rules.stet). Apart from the first two, they're also checked before each save. Rules about a
+party or its number only last until the office is emptied, by a new day or by `NEWDAY`.
+- A counter has one party at most, and handles every need of every member of it.
+- A booking has one party in the office at most, and none once it has been served or removed, or on
+  another date.
+- A party doesn't go to another counter without first leaving the one that it's at.
+- Only a waiting party is called. While a due appointment is waiting that a counter could serve,
+  that counter gets nobody whose appointment is still to come.
+- A party keeps its priority, unless it's back after its deadline. Then it's a walk-in from that
+  moment.
+- A party's members and their needs don't change, and nor does its deadline while it's away.
+- A deferred party's deadline isn't before its appointment, if that falls by the day's end.
+- A party only goes from the office if it was being served, or is recorded as having left.
+- No number is given twice.
+- The queue's date only goes back if the office is left empty.
+- A booking keeps its date, time and members, and a party keeps the booking that it came with.
+- When a party is done, its booking is marked `served`. That booking then can't change, or go before
+  its date is past. So it's never served twice.
+
+These are proved of the commands, once they've been parsed (`run` in src/commands/claims.stet). A
+command is any request but `AUTH`, `QUEUE`, `WHY`, `WAIT` and `BOOKINGS`.
+- Except by `NEWDAY`, a new day only begins when the office's date moves forward, and never before a
+  deadline that `DEFER` gave.
+- While the machine's date is behind the queue's, `NEWDAY` with the machine's date empties the
+  office, and every other command is refused and changes nothing. At any other time, `NEWDAY` is
+  refused and changes nothing.
+- A command that's accepted leaves the queue with the machine's date, and with no party from another
+  date.
+- When a new day or `NEWDAY` removes parties, the same change saves them all for the log, with both
+  dates. No other command saves any. Writing them to the log is only tested.
+- While there's room and the date isn't behind, `WALKIN` and `APPOINTMENT` add a waiting party with
+  the members given, and reply with its number. It has its appointment's priority if the late grace
+  period hasn't ended, and otherwise counts from now. It has no booking.
+- Only `BOOK` adds a booking, and one that's accepted with a new REF is saved as it was sent. A
+  booking only goes by its own `CANCEL`, or when its date is past and a new one comes to a full
+  book. Only its own `ARRIVE` and its own party's `DONE` edit it.
+
+And these, of every command that comes while the machine's date is the queue's:
+- Plain `CALL` at an open, free counter gets the first party that it can serve, in the order of "Who
+  is called next". It only replies `OK none` if there's no such party. That holds whatever is in the
+  book, and `BOOK` and `CANCEL` change no party or counter.
+- `CALL N` from a clerk who is signed in is accepted just when none of the refusals in "Calling a
+  party by its number" applies. It calls party N to their counter, keeps its priority, and changes
+  no other party.
+- No other command calls a waiting party. So only `CALL N` can take a walk-in or a later appointment
+  past a due appointment that the counter could serve.
+- A clerk can always defer their party for a photograph or papers. `DEFER` keeps its priority, and
+  saves and replies with the deadline that's described above.
+- `RETURN` always lets a deferred party back in. By its deadline, the reply is `OK kept` and it's
+  waiting just as it was before. After that, the reply is `OK late`.
+- `RECALL`, `SERVE`, `DONE` and `DEFER` only change the party that they name, and only if it's at
+  the caller's own counter. `CLOSE` only puts that counter's party back in its place. Only `DONE N`
+  and `LEAVE N` remove party N.
+- A counter that's signed in to has just the services that its clerk gave. Nobody else can take it
+  over or change them, and only that clerk's `SIGNOUT` or reception's `CLOSE` closes it.
+
+The next three are proved of one function each. That the request gives it the right details, and
+passes on its answer, is only tested.
+- If a booking's party is in the office, `ARRIVE` changes nothing and replies with that party's
+  number. Otherwise, while there's room, it checks in any of today's bookings that hasn't been
+  served, with the members and priority that are described above.
+- `BOOKINGS` only says `here N` if party N came with that booking.
+- `QUEUE` and `WHY` count each waiting party once, in the order of "Who is called next".
+
+And these are proved of every connection:
+- The queue is only read or changed for a connection whose token was accepted. A command runs in
+  that person's name, only clerks can work a counter, and only reception can do anything else.
+- A token under 16 bytes is never accepted.
+
+## What's only tested
+- That each option sets its own period, and that the defaults are as listed.
+- Parsing a line, the wording of replies, and that they reach the client.
+- That the reply to `CALL` or `CALL N` gives the number and members of the party that was called.
+- The rest of what the commands do, such as when a clerk may sign in or out, counting recalls and
+  which `ERR` is given. Every request but `AUTH` is compared with a plain model on random days with
+  random periods (src/model.tests).
+- Estimates, and the rest of `WHY`, `QUEUE` and `BOOKINGS`, which that model covers too.
+- When the book or a date is full, and that the booking that's dropped is the first.
+- Local dates and times, and that midnight closes the counters.
+- That each request goes by the machine's zone as it is then, or the last one that could be read.
+- That commands and the rules on saved changes are given the machine's time, that `WAIT`, `WHY` and
+  `BOOKINGS` are refused while its date is behind, and that the log gives both dates.
+- That the log names just the parties that a new day or `NEWDAY` removed, even after a crash.
+- That only the right tokens are accepted, each with its own name and role, and that the server
+  doesn't start with a short one.
+- That what was confirmed survives a dropped connection, a crash or a power failure, and that staff
+  can act at once.
+- That the commands for real use find the same data from any folder, and refuse to start without it.
+- That one connection too many gets `ERR overloaded`, and staff who are connected can carry on.
+
+Nothing tests `ERR try_later`. The library only slows down wrong tokens that come from a public
+address, so on the office's own network, only a token's length stops guessing.
+
+## Running it in an office
+Set `CLERKS` and `RECEPTION` as in the example, and make each real token with
+`openssl rand -hex 16`. If any is under 16 bytes, the server exits with code 2. Connections aren't
+encrypted, so keep them on the office's own network.
+
+Give the program and its data a fixed place. Without `--data`, it uses `data` under whichever folder
+it's started from. The first time, run these from this folder:
 
     stet build
     mkdir -p ~/passport-caller
     cp tmp/main ~/passport-caller/main
     ~/passport-caller/main --listen 127.0.0.1:7000 --data ~/passport-caller/data
 
-Every later time, as the same user and from any folder:
+Every later time, run this as the same user, from any folder:
 
     DATA_THERE=1 ~/passport-caller/main --listen 127.0.0.1:7000 --data ~/passport-caller/data
 
@@ -30,15 +172,13 @@ With `DATA_THERE=1`, the server exits with code 2 if its data is missing, and do
 office and book. To keep a `data` folder that's already in use, stop the server and move that into
 `~/passport-caller` before the first start there.
 
-Make each real token with `openssl rand -hex 16`. If any is under 16 bytes, the server exits with
-code 2. Connections aren't encrypted, so keep them on the office's own network.
-
 Times are in the machine's zone, or the one in `TZ`. It's read for each request, so changing the
 machine's zone needs no restart. If the zone goes missing or can't be read, the server keeps the
 last one that it read, and logs that once. Mend it before you restart the server, which starts in
-UTC if the zone is missing, and doesn't start if it's damaged.
+UTC if the zone is missing, and doesn't start if it's damaged. **If the date in UTC is later, that
+empties the office.**
 
-| Option | Default | |
+| Option | Default | What it sets |
 |-|-|-|
 | `--data` | `data` | The folder that holds the queue and the book |
 | `--early-grace` | `5m` | How long before its time an appointment passes the walk-ins |
@@ -46,7 +186,25 @@ UTC if the zone is missing, and doesn't start if it's damaged.
 | `--return-grace` | `30m` | How long a deferred party may be away and keep its priority |
 | `--family-head-start` | `10m` | How much earlier a walk-in family counts as having come |
 
-Here are reception and a clerk, each on a connection of their own, at 09:00:
+## Who is called next
+`CALL` gives a counter the first waiting party whose members' needs it can all handle, in this
+order:
+
+1. Appointments that are due, and then those within the early grace period, by their time.
+2. Walk-ins, by when they came. A party of two or more is a family, and gets the head start.
+3. Appointments that are further off, by their time.
+
+A party that misses its appointment's late grace period queues as a walk-in from when it came.
+
+A deferred party has the return grace period to come back to its priority. If it has an
+appointment, it also has until that one's late grace period ends. After that it queues as a walk-in
+from when it returns.
+
+At midnight the office is emptied, every counter is closed, and numbers start again from 1. So a
+deadline is 23:59 at the latest.
+
+In this example it's 09:00, and reception and a clerk each have a connection of their own. The
+appointment is called before the family, and keeps its priority when it's sent for a photograph.
 
     > AUTH reception rita-example-token
     OK rita
@@ -72,23 +230,6 @@ Here are reception and a clerk, each on a connection of their own, at 09:00:
                                               OK 09:30
     > RETURN 2
     OK kept
-
-## Who is called next
-`CALL` gives a counter the first waiting party whose members' needs it can all handle, in this
-order:
-
-1. Appointments that are due, and then those within the early grace period, by their time.
-2. Walk-ins, by when they came. A party of two or more is a family, and gets the head start.
-3. Appointments that are further off, by their time.
-
-A party that misses its appointment's late grace period queues as a walk-in from when it came.
-
-A deferred party has the return grace period to come back to its priority. If it has an
-appointment, it also has until that one's late grace period ends. After that it queues as a walk-in
-from when it returns.
-
-At midnight the office is emptied, every counter is closed, and numbers start again from 1. So a
-deadline is 23:59 at the latest.
 
 ## Calling a party by its number
 If someone has to be seen now, a clerk can send `CALL N`. It calls waiting party N to their own
@@ -258,102 +399,3 @@ A new day removes them at its first accepted command. Until then nothing is logg
 
 If a crash or a failed disk gets in the way, the lines are written at the next request, and may be
 repeated. Send the log to a file, since a pipe that isn't being read can lose lines.
-
-## What's proved
-The proofs take the library's store to work as its authors say, and don't rule out a panic. They
-hold for any grace periods. They go by the machine's clock and zone, so moving either to a later
-date can still empty the office, even before a deadline.
-
-These hold for every change that's saved, whichever command made it (`State.rules` in
-src/state.stet). Apart from the first two, they're also checked before each save. Rules about a
-party or its number only last until the office is emptied, by a new day or by `NEWDAY`.
-- A counter has one party at most, and handles every need of every member of it.
-- A booking has one party in the office at most, and none once it has been served or removed, or on
-  another date.
-- A party doesn't go to another counter without first leaving the one that it's at.
-- Only a waiting party is called. While a due appointment is waiting that a counter could serve,
-  that counter gets nobody whose appointment is still to come.
-- A party keeps its priority, unless it's back after its deadline. Then it's a walk-in from that
-  moment.
-- A party's members and their needs don't change, and nor does its deadline while it's away.
-- A deferred party's deadline isn't before its appointment, if that falls by the day's end.
-- A party only goes from the office if it was being served, or is recorded as having left.
-- No number is given twice.
-- The queue's date only goes back if the office is left empty.
-- A booking keeps its date, time and members, and a party keeps the booking that it came with.
-- When a party is done, its booking is marked `served`. That booking then can't change, or go before
-  its date is past. So it's never served twice.
-
-These are proved of the commands, once they've been parsed (`run` in src/commands.stet). A command
-is any request but `AUTH`, `QUEUE`, `WHY`, `WAIT` and `BOOKINGS`.
-- Except by `NEWDAY`, a new day only begins when the office's date moves forward, and never before a
-  deadline that `DEFER` gave.
-- While the machine's date is behind the queue's, `NEWDAY` with the machine's date empties the
-  office, and every other command is refused and changes nothing. At any other time, `NEWDAY` is
-  refused and changes nothing.
-- A command that's accepted leaves the queue with the machine's date, and with no party from another
-  date.
-- When a new day or `NEWDAY` removes parties, the same change saves them all for the log, with both
-  dates. No other command saves any. Writing them to the log is only tested.
-- While there's room and the date isn't behind, `WALKIN` and `APPOINTMENT` add a waiting party with
-  the members given, and reply with its number. It has its appointment's priority if the late grace
-  period hasn't ended, and otherwise counts from now. It has no booking.
-- Only `BOOK` adds a booking, and one that's accepted with a new REF is saved as it was sent. A
-  booking only goes by its own `CANCEL`, or when its date is past and a new one comes to a full
-  book. Only its own `ARRIVE` and its own party's `DONE` edit it.
-
-And these, of every command that comes while the machine's date is the queue's:
-- Plain `CALL` at an open, free counter gets the first party that it can serve, in the order of "Who
-  is called next". It only replies `OK none` if there's no such party. That holds whatever is in the
-  book, and `BOOK` and `CANCEL` change no party or counter.
-- `CALL N` from a clerk who is signed in is accepted just when none of the refusals in "Calling a
-  party by its number" applies. It calls party N to their counter, keeps its priority, and changes
-  no other party.
-- No other command calls a waiting party. So only `CALL N` can take a walk-in or a later appointment
-  past a due appointment that the counter could serve.
-- A clerk can always defer their party for a photograph or papers. `DEFER` keeps its priority, and
-  saves and replies with the deadline that's described above.
-- `RETURN` always lets a deferred party back in. By its deadline, the reply is `OK kept` and it's
-  waiting just as it was before. After that, the reply is `OK late`.
-- `RECALL`, `SERVE`, `DONE` and `DEFER` only change the party that they name, and only if it's at
-  the caller's own counter. `CLOSE` only puts that counter's party back in its place. Only `DONE N`
-  and `LEAVE N` remove party N.
-- A counter that's signed in to has just the services that its clerk gave. Nobody else can take it
-  over or change them, and only that clerk's `SIGNOUT` or reception's `CLOSE` closes it.
-
-The next three are proved of one function each. That the request gives it the right details, and
-passes on its answer, is only tested.
-- If a booking's party is in the office, `ARRIVE` changes nothing and replies with that party's
-  number. Otherwise, while there's room, it checks in any of today's bookings that hasn't been
-  served, with the members and priority that are described above.
-- `BOOKINGS` only says `here N` if party N came with that booking.
-- `QUEUE` and `WHY` count each waiting party once, in the order of "Who is called next".
-
-And these are proved of every connection:
-- The queue is only read or changed for a connection whose token was accepted. A command runs in
-  that person's name, only clerks can work a counter, and only reception can do anything else.
-- A token under 16 bytes is never accepted.
-
-## What's only tested
-- That each option sets its own period, and that the defaults are as listed.
-- Parsing a line, the wording of replies, and that they reach the client.
-- That the reply to `CALL` or `CALL N` gives the number and members of the party that was called.
-- The rest of what the commands do, such as when a clerk may sign in or out, counting recalls and
-  which `ERR` is given. Every request but `AUTH` is compared with a plain model on random days with
-  random periods (src/model.tests).
-- Estimates, and the rest of `WHY`, `QUEUE` and `BOOKINGS`, which that model covers too.
-- When the book or a date is full, and that the booking that's dropped is the first.
-- Local dates and times, and that midnight closes the counters.
-- That each request goes by the machine's zone as it is then, or the last one that could be read.
-- That commands and the rules on saved changes are given the machine's time, that `WAIT`, `WHY` and
-  `BOOKINGS` are refused while its date is behind, and that the log gives both dates.
-- That the log names just the parties that a new day or `NEWDAY` removed, even after a crash.
-- That only the right tokens are accepted, each with its own name and role, and that the server
-  doesn't start with a short one.
-- That what was confirmed survives a dropped connection, a crash or a power failure, and that staff
-  can act at once.
-- That the commands for real use find the same data from any folder, and refuse to start without it.
-- That one connection too many gets `ERR overloaded`, and staff who are connected can carry on.
-
-Nothing tests `ERR try_later`. The library only slows down wrong tokens that come from a public
-address, so on the office's own network, only a token's length stops guessing.

@@ -1,5 +1,5 @@
 #!/usr/bin/env python3
-"""Starts the built server by README.md's own commands for real use, from different folders.
+"""Runs README.md's own commands on the built server: its first example, and those for real use.
 
 The test runner sets PROGRAM and PORT.
 """
@@ -10,6 +10,7 @@ import shutil
 import signal
 import socket
 import subprocess
+import textwrap
 from pathlib import Path
 
 from noon import TODAY, ZONE
@@ -18,9 +19,15 @@ PORT = int(os.environ["PORT"])
 HOME = Path("a home").resolve()
 README = (Path(__file__).resolve().parent.parent / "README.md").read_text()
 
-# The first block of commands that starts the server is only for trying it out.
-STARTS = [block for block in re.findall(r"(?:^    .*\n)+", README, re.M) if "--listen" in block]
-_, FIRST_START, LATER_START = STARTS
+
+def blocks_under(heading):
+    """Returns the indented blocks in one section of README.md."""
+    section = README.split(f"\n## {heading}\n")[1].split("\n## ")[0]
+    return [textwrap.dedent(block) for block in re.findall(r"(?:^    .*\n)+", section, re.M)]
+
+
+TRIAL_START, CONNECT, *TRIAL_EXCHANGES = blocks_under("Try it")
+FIRST_START, LATER_START = blocks_under("Running it in an office")
 
 
 @contextlib.contextmanager
@@ -31,10 +38,12 @@ def started(commands, folder):
         env={
             "PATH": os.environ["PATH"],
             "HOME": str(HOME),
+            "TMPDIR": str(HOME),
             "TZ": ZONE,
             "CLERKS": "ann:ann-example-token",
             "RECEPTION": "rita:rita-example-token",
         },
+        stdin=subprocess.PIPE,
         stdout=subprocess.PIPE,
         start_new_session=True,
     )
@@ -68,7 +77,22 @@ def folder_with_a_build(name):
     return HOME / name
 
 
-def main():
+def follow_the_first_example():
+    assert len(TRIAL_EXCHANGES) == 2
+    with started(TRIAL_START, folder_with_a_build("trial")) as server:
+        assert server.stdout.readline().startswith(b"listening on")
+        for exchange in TRIAL_EXCHANGES:
+            with started(CONNECT, HOME) as terminal:
+                for line in exchange.encode().splitlines(keepends=True):
+                    if line.startswith(b"> "):
+                        terminal.stdin.write(line.removeprefix(b"> "))
+                        terminal.stdin.flush()
+                    else:
+                        reply = terminal.stdout.readline()
+                        assert reply == line, f"got {reply} in place of {line}"
+
+
+def start_from_any_folder():
     expect_reply(FIRST_START, folder_with_a_build("first"), f"BOOK B2 {TODAY} 14:30 lost", "OK")
     expect_reply(LATER_START, folder_with_a_build("other"), "ARRIVE B2", "OK 1")
 
@@ -88,4 +112,5 @@ def main():
     expect_reply(LATER_START, HOME, "WALKIN lost", "OK 2")
 
 
-main()
+follow_the_first_example()
+start_from_any_folder()
