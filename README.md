@@ -53,103 +53,89 @@ Press Ctrl-C in each terminal to stop. Before an office relies on the server, re
 request.
 
 ## What's proved
-The proofs take the library's store to work as its authors say, and don't rule out a panic. They
-hold for any grace periods. They go by the machine's clock and zone, so moving either to a later
-date can still empty the office, even before a deadline.
+Stet's compiler has proved the rules below for every possible request and for any grace periods. A
+command here means any request but `AUTH`, `QUEUE`, `WHY`, `WAIT` and `BOOKINGS`. The office is
+emptied by a new day or by `NEWDAY`, and rules about a party or its number only last until then.
 
-These hold for every change that's saved, whichever command made it (`State.rules` in
-src/state/rules.stet). Apart from the first two, they're also checked before each save. Rules about a
-party or its number only last until the office is emptied, by a new day or by `NEWDAY`.
-- A counter has one party at most, and handles every need of every member of it.
-- A booking has one party in the office at most, and none once it has been served or removed, or on
-  another date.
-- A party doesn't go to another counter without first leaving the one that it's at.
-- Only a waiting party is called. While a due appointment is waiting that a counter could serve,
-  that counter gets nobody whose appointment is still to come.
-- A party keeps its priority, unless it's back after its deadline. Then it's a walk-in from that
-  moment.
-- A party's members and their needs don't change, and nor does its deadline while it's away.
-- A deferred party's deadline isn't before its appointment, if that falls by the day's end.
-- A party only goes from the office if it was being served, or is recorded as having left.
-- No number is given twice.
-- The queue's date only goes back if the office is left empty.
-- A booking keeps its date, time and members, and a party keeps the booking that it came with.
-- When a party is done, its booking is marked `served`. That booking then can't change, or go before
-  its date is past. So it's never served twice.
+The proofs have limits. They trust the library that saves the data, and they don't rule out a
+request ending in a crash. They go by the machine's clock and zone, so moving either to a later date
+can still empty the office, even before a deadline. They also begin once a line has been understood.
 
-These are proved of the commands, once they've been parsed (`run` in src/commands/claims.stet). A
-command is any request but `AUTH`, `QUEUE`, `WHY`, `WAIT` and `BOOKINGS`.
-- Except by `NEWDAY`, a new day only begins when the office's date moves forward, and never before a
-  deadline that `DEFER` gave.
-- While the machine's date is behind the queue's, `NEWDAY` with the machine's date empties the
-  office, and every other command is refused and changes nothing. At any other time, `NEWDAY` is
-  refused and changes nothing.
-- A command that's accepted leaves the queue with the machine's date, and with no party from another
-  date.
-- When a new day or `NEWDAY` removes parties, the same change saves them all for the log, with both
-  dates. No other command saves any. Writing them to the log is only tested.
-- While there's room and the date isn't behind, `WALKIN` and `APPOINTMENT` add a waiting party with
-  the members given, and reply with its number. It has its appointment's priority if the late grace
-  period hasn't ended, and otherwise counts from now. It has no booking.
-- Only `BOOK` adds a booking, and one that's accepted with a new REF is saved as it was sent. A
-  booking only goes by its own `CANCEL`, or when its date is past and a new one comes to a full
-  book. Only its own `ARRIVE` and its own party's `DONE` edit it.
+**Calling a party**
+- A counter has one party at most, and handles every need of every member of it. A party doesn't go
+  to another counter without first leaving the one that it's at.
+- Arriving early never puts anyone ahead of a due appointment that the counter could serve.
+- `CALL` gives a free counter the first waiting party that it can serve, in the order of "Who is
+  called next", whatever is in the book. It only says that there's nobody if that's so.
+- `CALL N` is accepted just when none of the refusals in "Calling a party by its number" applies. It
+  calls that party, keeps its priority and changes no other. No other command calls anyone.
 
-And these, of every command that comes while the machine's date is the queue's:
-- Plain `CALL` at an open, free counter gets the first party that it can serve, in the order of "Who
-  is called next". It only replies `OK none` if there's no such party. That holds whatever is in the
-  book, and `BOOK` and `CANCEL` change no party or counter.
-- `CALL N` from a clerk who is signed in is accepted just when none of the refusals in "Calling a
-  party by its number" applies. It calls party N to their counter, keeps its priority, and changes
-  no other party.
-- No other command calls a waiting party. So only `CALL N` can take a walk-in or a later appointment
-  past a due appointment that the counter could serve.
-- A clerk can always defer their party for a photograph or papers. `DEFER` keeps its priority, and
-  saves and replies with the deadline that's described above.
-- `RETURN` always lets a deferred party back in. By its deadline, the reply is `OK kept` and it's
-  waiting just as it was before. After that, the reply is `OK late`.
-- `RECALL`, `SERVE`, `DONE` and `DEFER` only change the party that they name, and only if it's at
-  the caller's own counter. `CLOSE` only puts that counter's party back in its place. Only `DONE N`
-  and `LEAVE N` remove party N.
-- A counter that's signed in to has just the services that its clerk gave. Nobody else can take it
-  over or change them, and only that clerk's `SIGNOUT` or reception's `CLOSE` closes it.
+**Keeping a place**
+- While there's room, `WALKIN` and `APPOINTMENT` add a waiting party with the members given, and
+  reply with a number that hasn't been given before. The party has its appointment's priority if
+  the late grace period hasn't ended, and otherwise counts from now.
+- A party's members never change, and it only goes from the office by its own `DONE` or `LEAVE`.
+- A clerk can always send their party for a photograph or papers, and is told the deadline that's
+  saved. That's the one in "Who is called next", and it doesn't change while the party is away.
+- A deferred party can always return. By its deadline, it's waiting just as it was before. After
+  that it's a walk-in from when it returns, and nothing else changes a party's priority.
 
-The next three are proved of one function each. That the request gives it the right details, and
-passes on its answer, is only tested.
-- If a booking's party is in the office, `ARRIVE` changes nothing and replies with that party's
+**Who may do what**
+- Nobody sees or changes the queue without an accepted token, and one under 16 bytes is never
+  accepted. Only clerks can work a counter, and only reception can do anything else.
+- A clerk can only recall, serve, finish or defer the party that's at their own counter.
+- A counter has just the services that its clerk gave, and nobody else can take it over. Only that
+  clerk or reception can close it, and closing it puts its party back in its place.
+
+**The book**
+- A booking is saved as it was sent, and keeps its date, time and members. It only goes by its own
+  `CANCEL`, or when its date is past and a new one comes to a full book.
+- A booking never has two parties in the office, only has one on its own date, and is never served
+  twice. Only its own `ARRIVE` and its own party's `DONE` change it.
+- `BOOK` and `CANCEL` change no party or counter.
+
+**Dates**
+- Except by `NEWDAY`, a new day only begins when the date moves forward, and never before a deadline
+  that has been given. No party is carried over to another date.
+- While the machine's date is behind the queue's, every command is refused and changes nothing,
+  except that `NEWDAY` with the machine's date empties the office. At any other time, `NEWDAY` is
+  refused.
+- Whoever is removed when the office is emptied is saved for the log, and nobody else is.
+
+Many of these rules are checked again before each change is saved. It's also proved that no command
+alters the time that those checks go by.
+
+The next three rules are proved of the step that works the answer out. That the request gives that
+step the right details, and passes on its answer, is only tested.
+- `ARRIVE` changes nothing if the booking's party is already in the office, and gives that party's
   number. Otherwise, while there's room, it checks in any of today's bookings that hasn't been
-  served, with the members and priority that are described above.
+  served, with the members and priority that "The appointment book" describes.
 - `BOOKINGS` only says `here N` if party N came with that booking.
 - `QUEUE` and `WHY` count each waiting party once, in the order of "Who is called next".
 
-And these are proved of every connection:
-- The queue is only read or changed for a connection whose token was accepted. A command runs in
-  that person's name, only clerks can work a counter, and only reception can do anything else.
-- A token under 16 bytes is never accepted.
-
 ## What's only tested
-- That each option sets its own period, and that the defaults are as listed.
-- Parsing a line, the wording of replies, and that they reach the client.
-- That the reply to `CALL` or `CALL N` gives the number and members of the party that was called.
-- The rest of what the commands do, such as when a clerk may sign in or out, counting recalls and
-  which `ERR` is given. Every request but `AUTH` is compared with a plain model on random days with
-  random periods (src/model.tests).
-- Estimates, and the rest of `WHY`, `QUEUE` and `BOOKINGS`, which that model covers too.
-- When the book or a date is full, and that the booking that's dropped is the first.
-- Local dates and times, and that midnight closes the counters.
-- That each request goes by the machine's zone as it is then, or the last one that could be read.
-- That commands and the rules on saved changes are given the machine's time, that `WAIT`, `WHY` and
-  `BOOKINGS` are refused while its date is behind, and that the log gives both dates.
-- That the log names just the parties that a new day or `NEWDAY` removed, even after a crash.
-- That only the right tokens are accepted, each with its own name and role, and that the server
-  doesn't start with a short one.
-- That what was confirmed survives a dropped connection, a crash or a power failure, and that staff
-  can act at once.
-- That the commands for real use find the same data from any folder, and refuse to start without it.
-- That one connection too many gets `ERR overloaded`, and staff who are connected can carry on.
+Tests try many cases, but not all of them. They run the server through simulated crashes and changes
+of clock, and run the real one at its largest size. They also compare every request but `AUTH` with
+a separate, simple version of the office, on random days. These things rest on tests alone:
+- Lines are understood correctly, and replies are worded correctly and reach the client. That
+  includes the number and members in the reply to `CALL`, and which `ERR` is given.
+- Estimates are right, and so is the rest of what `WHY`, `QUEUE` and `BOOKINGS` say.
+- The commands keep their other rules, such as when a clerk may sign in or out, how recalls are
+  counted, when the book is full and which booking is dropped to make room.
+- What was confirmed survives a dropped connection, a crash or a power failure, and several staff
+  can act at the same time.
+- Each request goes by the machine's clock and zone, or the last zone that could be read. Local
+  dates and times are right, and midnight closes the counters.
+- While the date is behind, `WAIT`, `WHY` and `BOOKINGS` are refused, and the log gives both dates.
+- The log names just the parties that were removed when the office was emptied, even after a crash.
+- Only the right tokens are accepted, each with its own name and role, and the server doesn't start
+  with a short one.
+- One connection too many gets `ERR overloaded`, and staff who are connected can carry on.
+- Each option sets its own period, and has the default that's listed below.
+- The first example and the commands for starting the server work as shown.
 
-Nothing tests `ERR try_later`. The library only slows down wrong tokens that come from a public
-address, so on the office's own network, only a token's length stops guessing.
+Nothing tests `ERR try_later`. Wrong tokens are only slowed down if they come from a public address,
+so on the office's own network, only a token's length stops guessing.
 
 ## Running it in an office
 Set `CLERKS` and `RECEPTION` as in the example, and make each real token with
