@@ -132,7 +132,7 @@ a separate, simple version of the office, on random days. These things rest on t
   with a short one.
 - One connection too many gets `ERR overloaded`, and staff who are connected can carry on.
 - Each option sets its own period, and has the default that's listed below.
-- The first example and the commands for starting the server work as shown.
+- The first example and the commands for starting, backing up and restoring work as shown.
 
 Nothing tests `ERR try_later`. Wrong tokens are only slowed down if they come from a public address,
 so on the office's own network, only a token's length stops guessing.
@@ -171,6 +171,27 @@ empties the office.**
 | `--late-grace` | `10m` | How late a party may be and still keep its appointment |
 | `--return-grace` | `30m` | How long a deferred party may be away and keep its priority |
 | `--family-head-start` | `10m` | How much earlier a walk-in family counts as having come |
+
+## Backing up and restoring
+The data folder holds the queue and the whole book. To back it up, stop the server with Ctrl-C or
+SIGTERM, copy the whole folder, and start the server again. Keep a copy on another machine too.
+
+    cp -a ~/passport-caller/data ~/passport-caller/backup-$(date +%F-%H%M%S)
+
+To restore a backup, stop the server, set its folder aside, and copy the backup into its place. Give
+your backup's name on the second line. Then start the server with `DATA_THERE=1`, as above.
+
+    mv ~/passport-caller/data ~/passport-caller/replaced-$(date +%F-%H%M%S)
+    cp -a ~/passport-caller/backup-2027-01-07-173000 ~/passport-caller/data
+
+Everything since the backup is lost, so numbers that were given since then will be given again.
+Never replace the folder while the server is running, since it can still confirm a request that the
+new folder doesn't have.
+
+The server refuses to start on most damage to its data. But **if a data file has been cut short, it
+can start with fewer parties or bookings,** and at most log that it removed an incomplete line. That
+can happen if it wasn't stopped cleanly. So after a restore, or any trouble with the disk, check
+`QUEUE` and `BOOKINGS`.
 
 ## Who is called next
 `CALL` gives a counter the first waiting party whose members' needs it can all handle, in this
@@ -277,6 +298,9 @@ Each line of `BOOKINGS` is `REF HH:MM STATE MEMBERS`, by time and then by REF in
 give their MEMBERS, and the booking still lists those who were booked. `APPOINTMENT` itself never
 touches the book. `CALL`, `QUEUE` and `WHY` only know of parties that have checked in.
 
+So a booked party that's checked in by `APPOINTMENT` is counted twice by `WAIT`, once in the queue
+and once as a booking that's still expected. Use `ARRIVE`, or else `CANCEL` the booking.
+
 It's safe to send `ARRIVE` or `BOOK` again. A `BOOK` whose REF is in the book changes nothing, and
 gets `OK` if it would be listed just the same, or else `ERR booked`. A new booking can be for any
 time today or on a later date.
@@ -299,6 +323,10 @@ The services, with the minutes that estimates allow for each, are `first` (15), 
 `child` (12), `lost` (15), `urgent` (20) and `collection` (3). SERVICES joins some with `+`, and
 MEMBERS has one such word for each person. N is a party's number. REF is a booking's reference,
 which is 1 to 20 of `A`–`Z`, `0`–`9` and `-`, and is unique across all dates.
+
+A time is `HH:MM`, with two digits for the hour, and may have seconds, as in `09:30:45`. They count
+for a party's order and its grace periods, but replies leave them out. So a `BOOK` that only differs
+from an earlier one in its seconds gets `OK`, and changes nothing.
 
 | A clerk sends | To | Reply |
 |-|-|-|

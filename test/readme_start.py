@@ -28,6 +28,7 @@ def blocks_under(heading):
 
 TRIAL_START, CONNECT, *TRIAL_EXCHANGES = blocks_under("Try it")
 FIRST_START, LATER_START = blocks_under("Running it in an office")
+BACK_UP, RESTORE = blocks_under("Backing up and restoring")
 
 
 @contextlib.contextmanager
@@ -56,14 +57,20 @@ def started(commands, folder):
 
 
 def expect_reply(commands, folder, request, expected):
+    """Starts the server, sends it one request from reception, and stops it."""
     with started(commands, folder) as server:
         assert server.stdout.readline().startswith(b"listening on")
         with socket.create_connection(("127.0.0.1", PORT), timeout=30) as desk:
             desk.sendall(f"AUTH reception rita-example-token\n{request}\n".encode())
             replies = desk.makefile()
             assert replies.readline() == "OK rita\n"
-            reply = replies.readline().rstrip("\n")
+            reply = "\n".join(replies.readline().rstrip("\n") for _ in expected.splitlines())
             assert reply == expected, f"{request} got {reply}"
+
+
+def expect_success(commands):
+    with started(commands, HOME) as shell:
+        assert shell.wait(30) == 0
 
 
 def expect_refusal():
@@ -112,5 +119,20 @@ def start_from_any_folder():
     expect_reply(LATER_START, HOME, "WALKIN lost", "OK 2")
 
 
-follow_the_first_example()
-start_from_any_folder()
+def back_up_and_restore():
+    expect_reply(FIRST_START, folder_with_a_build("first"), f"BOOK A {TODAY} 16:00 first", "OK")
+    expect_reply(LATER_START, HOME, "WALKIN lost", "OK 1")
+    expect_success(BACK_UP)
+    expect_reply(LATER_START, HOME, "ARRIVE A", "OK 2")
+
+    (backup,) = HOME.rglob("backup-*")
+    expect_success(re.sub(r"backup-[-0-9]+", backup.name, RESTORE))
+    expect_reply(LATER_START, HOME, "QUEUE", "OK 1\n1 waiting walk_in lost")
+    expect_reply(LATER_START, HOME, "BOOKINGS", "OK 1\nA 16:00 expected first")
+    expect_reply(LATER_START, HOME, "ARRIVE A", "OK 2")
+
+
+for check in [follow_the_first_example, start_from_any_folder, back_up_and_restore]:
+    HOME.mkdir()
+    check()
+    shutil.rmtree(HOME)
