@@ -48,7 +48,9 @@ None.
 - If a clock change repeats or skips an appointment's time, it's read as the later one.
 - `TZ=/etc/localtime`, with or without a leading colon, follows the machine's zone. If `TZ` names a
   zone, that one's file is read for each request too.
-- Nothing is logged about the zone on a machine that has had none since the server started.
+- A zone that can't be read is logged again each time that it goes, but not on a machine that has
+  had none since the server started.
 - A party that came late for its appointment, or returned late, is logged as a walk-in from then.
-- Tabs count as spaces, both between words and in an empty line.
+- Tabs count as spaces, both between words and in an empty line. A line of over 1,024 bytes gets
+  `ERR too_long` even if it's only spaces.
 - After a failed sync, commands get `ERR down` while the disk fails, even if the date is behind.

@@ -56,10 +56,12 @@ request.
 Stet's compiler has proved the rules below for every possible request and for any grace periods. A
 command here means any request but `AUTH`, `QUEUE`, `WHY`, `WAIT` and `BOOKINGS`. The office is
 emptied by a new day or by `NEWDAY`, and rules about a party or its number only last until then.
+A rule that says what a command does supposes that the machine's date is the queue's, except under
+"Dates".
 
 The proofs have limits. They trust the library that saves the data, and they don't rule out a
 request ending in a crash. They go by the machine's clock and zone, so moving either to a later date
-can still empty the office, even before a deadline. They also begin once a line has been understood.
+can still empty the office, even before a deadline. And they don't cover how a line is understood.
 
 **Calling a party**
 - A counter has one party at most, and handles every need of every member of it. A party doesn't go
@@ -82,14 +84,16 @@ can still empty the office, even before a deadline. They also begin once a line 
 
 **Who may do what**
 - Nobody sees or changes the queue without an accepted token, and one under 16 bytes is never
-  accepted. Only clerks can work a counter, and only reception can do anything else.
+  accepted. A command runs in the name of whoever connected. Only clerks can work a counter, and
+  only reception can do anything else.
 - A clerk can only recall, serve, finish or defer the party that's at their own counter.
 - A counter has just the services that its clerk gave, and nobody else can take it over. Only that
   clerk or reception can close it, and closing it puts its party back in its place.
 
 **The book**
-- A booking is saved as it was sent, and keeps its date, time and members. It only goes by its own
-  `CANCEL`, or when its date is past and a new one comes to a full book.
+- Only `BOOK` adds a booking. A new one is saved as it was sent, and keeps its date, time and
+  members. It only goes by its own `CANCEL`, or when its date is past and a new one comes to a full
+  book. So midnight and `NEWDAY` remove none.
 - A booking never has two parties in the office, only has one on its own date, and is never served
   twice. Only its own `ARRIVE` and its own party's `DONE` change it.
 - `BOOK` and `CANCEL` change no party or counter.
